@@ -1,0 +1,6 @@
+#!/bin/sh
+# Runs the Go module's own tests.
+set -eu
+export GOCACHE="$PWD/go-cache"
+cd "$(dirname "$0")/../yard"
+go test ./...
