@@ -5,7 +5,15 @@ package yard
 import "math"
 
 // NoLimit turns off one of a Crane's limits.
-const NoLimit = math.MaxInt64
+const NoLimit = math.MaxInt
+
+// Limit returns a limit that may be absent as a Crane holds it.
+func Limit(limit *int) int {
+	if limit == nil {
+		return NoLimit
+	}
+	return *limit
+}
 
 // Truck is the destination of a lift that takes a container out of the bay. A truck pulls up
 // beside the stack that it's loaded from, so reach doesn't apply to it.
@@ -13,18 +21,18 @@ const Truck = -1
 
 // Crane holds the limits that every lift has to keep.
 type Crane struct {
-	Height   int64 // the most containers in a stack
-	Reach    int64 // the most stacks that one lift may carry a container sideways
-	Capacity int64 // the heaviest container that can be lifted
-	Margin   int64 // how much a container may outweigh any that it's set down above
+	Height   int // the most containers in a stack
+	Reach    int // the most stacks that one lift may carry a container sideways
+	Capacity int // the heaviest container that can be lifted
+	Margin   int // how much a container may outweigh any that it's set down above
 }
 
 // Lift is all that the rules need to know about one move.
 type Lift struct {
-	Weight  int64
+	Weight  int
 	From    int
-	To      int     // a stack, or Truck
-	Beneath []int64 // the weights of the containers already in stack To
+	To      int   // a stack, or Truck
+	Beneath []int // the weights of the containers already in stack To
 }
 
 // Ruling says whether a lift is allowed, or else which rule it breaks.
@@ -49,10 +57,10 @@ func (c Crane) Check(lift Lift) Ruling {
 	if lift.To == Truck {
 		return Allowed
 	}
-	if int64(max(lift.To-lift.From, lift.From-lift.To)) > c.Reach {
+	if max(lift.To-lift.From, lift.From-lift.To) > c.Reach {
 		return TooFar
 	}
-	if int64(len(lift.Beneath)) >= c.Height {
+	if len(lift.Beneath) >= c.Height {
 		return TooHigh
 	}
 	for _, weight := range lift.Beneath {

@@ -9,7 +9,7 @@ import (
 // Bay is a problem to solve. A container is an index into Weights.
 type Bay struct {
 	Crane   Crane
-	Weights []int64
+	Weights []int
 	Stacks  [][]int // each from the ground up
 	Pickups []int   // in the order that the trucks are due
 }

@@ -8,7 +8,7 @@ import (
 // buried has container 0, which a truck wants, under container 1. Stack 1 holds a light container,
 // and stack 2 is empty.
 func buried(crane Crane) Bay {
-	return Bay{crane, []int64{20, 20, 5}, [][]int{{0, 1}, {2}, {}}, []int{0}}
+	return Bay{crane, []int{20, 20, 5}, [][]int{{0, 1}, {2}, {}}, []int{0}}
 }
 
 func TestSearchFollowsTheCrane(t *testing.T) {
@@ -31,7 +31,7 @@ func TestSearchFollowsTheCrane(t *testing.T) {
 }
 
 func TestTrucksAreServedInOrder(t *testing.T) {
-	bay := Bay{Crane{2, 1, 1, 0}, []int64{1, 1}, [][]int{{0, 1}, {}}, []int{0, 1}}
+	bay := Bay{Crane{2, 1, 1, 0}, []int{1, 1}, [][]int{{0, 1}, {}}, []int{0, 1}}
 	want := []Move{{0, 1}, {0, Truck}, {1, Truck}}
 	if got, err := Search(bay, 1000); !slices.Equal(got, want) || err != nil {
 		t.Errorf("got %v, %v", got, err)

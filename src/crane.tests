@@ -1,0 +1,33 @@
+const crane = Crane { height: 2, reach: 1, capacity: 30_000, margin: 5_000 }
+
+test "each of Go's rulings reaches Stet" {
+  lift = Lift { weight: 20_000, from: 1, to: 2, beneath: [15_000] }
+  expect CraneRules.check(crane, lift) == :allowed
+  expect CraneRules.check(crane, Lift { ..lift, weight: 30_001 }) == :too_heavy
+  expect CraneRules.check(crane, Lift { ..lift, to: 3 }) == :too_far
+  expect CraneRules.check(crane, Lift { ..lift, beneath: [20_000, 20_000] }) == :too_high
+  expect CraneRules.check(crane, Lift { ..lift, beneath: [14_999] }) == :crushes
+}
+
+test "a truck is in reach of every stack" {
+  expect CraneRules.check(crane, Lift { weight: 1, from: 9, to: none, beneath: [] }) == :allowed
+}
+
+test "a limit that's left out doesn't apply" {
+  lift = Lift { weight: Int.max_value(), from: 0, to: 1000, beneath: [0] }
+  expect CraneRules.check(Crane { height: 2 }, lift) == :allowed
+}
+
+// The search relies on this when it loads each truck as soon as it can.
+test "taking a container out of a stack never stops another from going there" (
+  any_crane: Crane,
+  lift: Lift,
+) {
+  if CraneRules.check(any_crane, lift) != :allowed { return }
+
+  for gone in 0..lift.beneath.size {
+    var lighter = copy lift
+    _ = lighter.beneath.remove(gone)
+    expect CraneRules.check(any_crane, lighter) == :allowed
+  }
+}
