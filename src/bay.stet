@@ -1,0 +1,128 @@
+// A bay as the yard planner describes it: the crane, the stacks and the pickup order.
+import ./crane { Crane, Kilograms }
+
+type Tonnes = Decimal(3)  // Its units are kilograms.
+
+pub data Container { name: Text, weight: Kilograms }
+
+// Only `parse` makes one. So no two containers share a name, no stack is too high, and each pickup
+// names a different container that's in the bay.
+pub type Bay {
+  pub readonly crane: Crane,
+  pub readonly stacks: List<List<Container>>,  // each from the ground up
+  pub readonly pickups: List<Text>,
+}
+
+pub data Mistake { line: Int?, message: Text }
+
+// What the lines so far have said. Stacks and pickups keep the number of their line.
+type Draft {
+  limits: Map<Text, Int> = Map(),
+  names: Set<Text> = Set(),
+  stacks: List<(Int, List<Container>)> = [],
+  pickups: Map<Text, Int> = Map(),
+}
+
+pub fn tonnes_text(weight: Kilograms) -> Text {
+  "{Tonnes.units(weight).text().without_trailing_zeros()} t"
+}
+
+fn parse_tonnes(text: Str) -> Kilograms? { Kilograms.of((try Tonnes.read(text)).units) }
+
+fn parse_count(text: Str) -> Int? {
+  count = try text.to_int()
+  if count >= 1 { count } else { none }
+}
+
+fn parse_container(word: Str, line: Int) -> Container {
+  (name, some(tonnes)) = word.cut(':')
+    else fail Mistake { line, message: "{word} needs a weight in tonnes, as in {word}:24.5" }
+
+  // Plain ASCII keeps the drawing's columns straight.
+  if name.is_empty() or not name.bytes.all(byte => byte is '!'..='~') {
+    fail Mistake { line, message: "{word} needs a name of ASCII letters, digits or punctuation" }
+  }
+
+  weight = parse_tonnes(tonnes)
+    else fail Mistake { line, message: "{name}'s weight isn't in tonnes, with up to 3 decimals" }
+  Container { name, weight }
+}
+
+fn Draft.set_limit(edit self, name: Str, value: Int?, expected: Str, line: Int) {
+  if @limits.has(name) { fail Mistake { line, message: "{name} is given twice" } }
+  @limits[name] = value else fail Mistake { line, message: "{name} takes {expected}" }
+}
+
+fn Draft.add_stack(edit self, words: [Str], line: Int) {
+  var stack = List<Container>()
+  for word in words {
+    container = parse_container(word, line)
+    if @names.has(container.name) {
+      fail Mistake { line, message: "two containers are named {container.name}" }
+    }
+
+    @names.add(container.name)
+    stack.push(container)
+  }
+
+  @stacks.push((line, stack))
+}
+
+fn Draft.add_pickups(edit self, names: [Str], line: Int) {
+  for name in names {
+    if @pickups.has(name) { fail Mistake { line, message: "{name} is picked up twice" } }
+    @pickups[name] = line
+  }
+}
+
+fn Draft.add_line(edit self, words: [Str], line: Int) {
+  keyword = words.first() else return
+  rest = words[1..]
+  value = rest.join(" ")
+  match keyword {
+    "height" | "reach" => @set_limit(keyword, parse_count(value), "a whole number from 1", line)
+    "capacity" | "margin" => @set_limit(keyword, parse_tonnes(value), "a weight in tonnes", line)
+    "stack" => @add_stack(rest, line)
+    "pickup" => @add_pickups(rest, line)
+    else => fail Mistake {
+      line,
+      message: "expected height, reach, capacity, margin, stack or pickup, but found {keyword}",
+    }
+  }
+}
+
+fn Draft.finish(self) -> Bay {
+  height = @limits.get("height") else fail Mistake { line: none, message: "there's no height line" }
+  if @stacks.is_empty() {
+    fail Mistake { line: none, message: "there's no stack line" }
+  }
+
+  for (line, stack) in @stacks {
+    if stack.size > height {
+      fail Mistake { line, message: "this stack is {stack.size} high, and the limit is {height}" }
+    }
+  }
+
+  for name, line in @pickups {
+    if not @names.has(name) { fail Mistake { line, message: "{name} isn't in any stack" } }
+  }
+
+  crane = Crane {
+    height,
+    reach: @limits.get("reach"),
+    capacity: @limits.get("capacity"),
+    margin: @limits.get("margin"),
+  }
+
+  Bay { crane, stacks: @stacks.map(((_, stack)) => stack), pickups: @pickups.keys() }
+}
+
+pub fn parse(text: Str) -> Bay {
+  var draft = Draft {}
+  for index, line in text.trim_prefix("\u{feff}").lines() {
+    (before_comment, _) = line.cut('#')
+    draft.add_line(before_comment.words().list(), index + 1)
+  }
+
+  draft.finish()
+}
