@@ -1,0 +1,123 @@
+// A plan, and the replay that's the only way to make one. The searches only propose moves.
+import ./bay { Bay, Container }
+import ./crane { CraneRules, Lift, Ruling }
+
+// Lifts the top container of stack `from` to stack `to`, or to the next truck if that's none.
+pub data Move { from: Size, to: Size? }
+
+pub type Stacks = List<List<Container>>
+
+pub type Fault = no_such_lift(Move) | wrong_container(Move) | refused(Move, Ruling) | truck_unserved
+
+pub type Plan { pub readonly bay: Bay, pub readonly moves: List<Move> }
+  // Each move takes a container that's on top of a stack.
+  claim every at, move in @moves { is_possible(stacks_after(@bay.stacks, @moves[..at]), move) }
+
+  // The containers that leave are the ones that the trucks came for, in order.
+  claim loaded(@bay.stacks, @moves) == @bay.pickups
+
+spec fn is_possible(stacks: [List<Container>], move: Move) -> Bool {
+  move.from < stacks.size
+    and stacks[move.from].size > 0
+    and (if move.to is some(to) { to < stacks.size and to != move.from } else { true })
+}
+
+spec fn top(stack: [Container]) -> Container {
+  require stack.size > 0
+
+  stack[stack.size - 1]
+}
+
+spec fn moved(stacks: [List<Container>], move: Move) -> [List<Container>] {
+  if not is_possible(stacks, move) { return stacks }
+  source = stacks[move.from]
+  lifted = stacks.with_item_at(move.from, source[..source.size - 1])
+  to = move.to else return lifted
+  lifted.with_item_at(to, stacks[to] + [top(source)])
+}
+
+spec fn stacks_after(start: [List<Container>], moves: [Move]) -> [List<Container>] {
+  last = moves.last() else return start
+  moved(stacks_after(start, moves[..moves.size - 1]), last)
+}
+
+// The names of the containers that the moves put on trucks.
+spec fn loaded(start: [List<Container>], moves: [Move]) -> [Text] {
+  last = moves.last() else return []
+  earlier = moves[..moves.size - 1]
+  stacks = stacks_after(start, earlier)
+  if last.to is not none or not is_possible(stacks, last) { return loaded(start, earlier) }
+  loaded(start, earlier) + [top(stacks[last.from]).name]
+}
+
+// Whether the lift that Go is asked about is this move, in these stacks.
+spec fn describes(lift: Lift, stacks: [List<Container>], move: Move) -> Bool {
+  is_possible(stacks, move)
+    and lift.from == move.from
+    and lift.to == move.to
+    and lift.weight == top(stacks[move.from]).weight
+    and (if move.to is some(to) { lift.beneath == stacks[to].map(it => it.weight) } else { true })
+}
+
+// Makes the move, and returns the container that was lifted.
+pub fn apply(edit stacks: Stacks, move: Move) -> Container {
+  proved require is_possible(stacks, move)
+  claim stacks == moved(old stacks, move) and result == top((old stacks)[move.from])
+
+  container = stacks[move.from].pop() else panic("the stack has a container")
+  if move.to is some(to) { stacks[to].push(container) }
+  container
+}
+
+// Returns none if the move has nothing to lift, or nowhere to go.
+fn lift_for(stacks: Stacks, move: Move) -> Lift? {
+  claim (result is not none) == is_possible(stacks, move)
+  claim if result is some(lift) { describes(lift, stacks, move) }
+
+  container = try (try stacks.get(move.from)).last()
+  var lift = Lift { weight: container.weight, from: move.from, to: move.to, beneath: [] }
+  if move.to is some(to) {
+    if to == move.from { return none }
+    lift.beneath = (try stacks.get(to)).map(below => below.weight)
+  }
+
+  lift
+}
+
+pub fn Plan.replay(bay: Bay, moves: [Move]) -> Plan {
+  claim if succeeds { result.bay == bay and result.moves == moves }
+
+  // Go was asked about every move, with this bay's crane, and allowed it.
+  claim if succeeds {
+    every at, move in moves {
+      any CraneRules.check(crane, lift) returned ruling {
+        ruling == :allowed
+          and crane == bay.crane
+          and describes(lift, stacks_after(bay.stacks, moves[..at]), move)
+      }
+    }
+  }
+
+  var stacks = copy bay.stacks, served = 0
+  for at, move in moves {
+    invariant stacks == stacks_after(bay.stacks, moves[..at])
+    invariant 0 <= served <= bay.pickups.size
+    invariant loaded(bay.stacks, moves[..at]) == bay.pickups[..served]
+
+    lift = lift_for(stacks, move) else fail Fault.no_such_lift(move)
+    ruling = CraneRules.check(bay.crane, lift)
+    if ruling != :allowed { fail Fault.refused(move, ruling) }
+
+    container = apply(edit stacks, move)
+    if move.to is none {
+      if bay.pickups.get(served) != container.name { fail Fault.wrong_container(move) }
+      served += 1
+    }
+  }
+
+  if served < bay.pickups.size { fail Fault.truck_unserved }
+  Plan { bay, moves }
+}
+
+// The lifts that don't load a truck.
+pub fn Plan.extra_lifts(self) -> Int { @moves.count(move => move.to is not none) }
