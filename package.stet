@@ -5,3 +5,5 @@ limits src/main.stet
   may read args
 
 foreign src/crane sandboxed
+
+foreign src/old/old_planner sandboxed
