@@ -1,0 +1,127 @@
+// The bay as the searches see it, part of the way through a plan.
+import leb128
+import ./bay { Bay }
+import ./crane { Crane, CraneRules, Kilograms, Lift }
+import ./plan { Move }
+
+// A container where it stands. `due` is its truck's place in the pickup order, or the number of
+// trucks if it stays in the bay. `soonest` is the least `due` from here down to the ground.
+pub data Slot { due: Size, soonest: Size, weight: Kilograms }
+
+// An extra lift, from one stack to another.
+pub data Shift { from: Size, to: Size }
+
+pub type Position {
+  pub readonly stacks: List<List<Slot>>,
+  pub readonly trucks: Size,
+  pub readonly served: Size,
+  pub readonly blockers: Int,  // how many of the slots are blockers
+}
+
+// A blocker stands above a container that's due before it, so it needs an extra lift.
+pub fn Slot.is_blocker(self) -> Bool { @soonest < @due }
+
+fn slot_on(stack: [Slot], due: Size, weight: Kilograms) -> Slot {
+  soonest = if stack.last() is some(top) { min(top.soonest, due) } else { due }
+  Slot { due, soonest, weight }
+}
+
+// The bay before any lift, even one to a truck.
+pub fn Position.new(bay: Bay) -> Position {
+  trucks = bay.pickups.size
+  var due_of = Map<Text, Size>(), stacks = List<List<Slot>>()
+  for due, name in bay.pickups { due_of[name] = due }
+
+  for containers in bay.stacks {
+    var stack = List<Slot>()
+    for container in containers {
+      stack.push(slot_on(stack, due_of.get(container.name) else trucks, container.weight))
+    }
+
+    stacks.push(stack)
+  }
+
+  blockers = stacks.sum(stack => stack.count(slot => slot.is_blocker()))
+  Position { stacks, trucks, served: 0, blockers }
+}
+
+pub fn Position.is_done(self) -> Bool { @served == @trucks }
+
+// When the first container in a stack is due, or the number of trucks if none is.
+pub fn Position.soonest(self, stack: Size) -> Size { @stacks[stack].last()?.soonest else @trucks }
+
+fn Position.top(self, stack: Size) -> Slot {
+  @stacks[stack].last() else panic("nothing is lifted from an empty stack")
+}
+
+// Asks Go.
+pub fn Position.is_allowed(self, crane: Crane, move: Move) -> Bool {
+  var lift = Lift { weight: @top(move.from).weight, from: move.from, to: move.to, beneath: [] }
+  if move.to is some(to) { lift.beneath = @stacks[to].map(slot => slot.weight) }
+  CraneRules.check(crane, lift) == :allowed
+}
+
+pub fn Shift.as_move(self) -> Move { Move { from: @from, to: @to } }
+pub fn Shift.reversed(self) -> Shift { Shift { from: @to, to: @from } }
+
+// Makes the shift, whether or not the crane could.
+pub fn Position.shift(edit self, shift: Shift) {
+  lifted = @stacks[shift.from].pop() else panic("nothing is lifted from an empty stack")
+  placed = slot_on(@stacks[shift.to], lifted.due, lifted.weight)
+  @stacks[shift.to].push(placed)
+  @blockers += Int(placed.is_blocker()) - Int(lifted.is_blocker())
+}
+
+// Loads the next truck if its container is free and Go allows it, and returns that move.
+fn Position.load_truck(edit self, crane: Crane) -> Move? {
+  if @is_done() { return none }
+  from = try @stacks.find_where(stack => stack.last()?.due == @served)
+  move = Move { from, to: none }
+  if not @is_allowed(crane, move) { return none }
+
+  _ = @stacks[from].pop()
+  @served += 1
+  move
+}
+
+// Loads every truck that can be loaded now. Waiting would never save a lift, since Go never refuses
+// one because a container has gone (see Check, in yard/crane.go).
+pub fn Position.load_trucks(edit self, crane: Crane, on_move: fn(Move)) {
+  while @load_truck(crane) is some(move) { on_move(move) }
+}
+
+// The position after a shift, and after the trucks that it lets in.
+pub fn Position.after(self, crane: Crane, shift: Shift) -> Position {
+  var next = copy self
+  next.shift(shift)
+  next.load_trucks(crane, _ => {})
+  next
+}
+
+// Two positions of a bay have the same key only if the same moves solve both. So it can't be a
+// hash, but containers that stay and weigh the same needn't be told apart.
+pub fn Position.key(self) -> List<u8> {
+  var key = List<u8>()
+  for stack in @stacks {
+    leb128.put(edit key, u64(stack.size))
+    for slot in stack {
+      leb128.put(edit key, u64(slot.due))
+      if slot.due == @trucks { leb128.put(edit key, u64(slot.weight)) }
+    }
+  }
+
+  key
+}
+
+// Spells out a search's shifts as a plan's moves, with those that load the trucks.
+pub fn moves_for(bay: Bay, shifts: [Shift]) -> List<Move> {
+  var position = Position.new(bay), moves = List<Move>()
+  position.load_trucks(bay.crane, move => moves.push(move))
+  for shift in shifts {
+    position.shift(shift)
+    moves.push(shift.as_move())
+    position.load_trucks(bay.crane, move => moves.push(move))
+  }
+
+  moves
+}
