@@ -50,7 +50,7 @@ pub fn Position.is_done(self) -> Bool { @served == @trucks }
 // When the first container in a stack is due, or the number of trucks if none is.
 pub fn Position.soonest(self, stack: Size) -> Size { @stacks[stack].last()?.soonest else @trucks }
 
-fn Position.top(self, stack: Size) -> Slot {
+pub fn Position.top(self, stack: Size) -> Slot {
   @stacks[stack].last() else panic("nothing is lifted from an empty stack")
 }
 

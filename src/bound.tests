@@ -1,0 +1,36 @@
+import ./bay
+import ./made_up
+
+fn bound_for(text: Str) -> Int { lifts_needed(Position.new(bay.parse("height 9\n{text}"))) }
+
+test "a blocker with a good place to go counts once" {
+  expect bound_for("stack A:1 B:1\nstack C:1\npickup A B C") == 1
+  expect bound_for("stack A:1 C:1\nstack B:1\nstack\npickup A B C") == 1
+  expect bound_for("stack A:1 X:1\nstack Y:1\npickup A") == 1
+}
+
+test "a blocker that can only block again counts twice" {
+  expect bound_for("stack A:1 C:1\nstack B:1\npickup A B C") == 2
+}
+
+test "each blocked layer adds a lift" {
+  expect bound_for("stack A:1 D:1 E:1\nstack C:1 B:1\npickup A B C D E") == 4
+}
+
+test "the bound is never above the old planner's count" (seed: Int) {
+  small = made_up.small_bay(seed)
+  fewest = made_up.old_fewest(small) else return
+  expect lifts_needed(Position.new(small)) <= fewest
+}
+
+test "the quick bound counts the blockers that a shift leaves" (seed: Int) {
+  start = Position.new(made_up.small_bay(seed))
+  for from, stack in start.stacks {
+    for to in 0..start.stacks.size {
+      if stack.is_empty() or to == from { continue }
+      var next = copy start
+      next.shift(Shift { from, to })
+      expect blockers_after(start, Shift { from, to }) == next.blockers
+    }
+  }
+}
