@@ -5,6 +5,14 @@ import ./position { Position, Shift }
 // One lift for each blocker, and one more for each blocked layer.
 pub fn lifts_needed(position: Position) -> Int { position.blockers + blocked_layers(position) }
 
+// The same, after a shift. It leaves the position as it was, and edits it only to save a copy.
+pub fn lifts_needed_after(edit position: Position, shift: Shift) -> Int {
+  position.shift(shift)
+  needed = lifts_needed(position)
+  position.shift(shift.reversed())
+  needed
+}
+
 // The blockers that there would be after a shift. It's weaker than lifts_needed, but much quicker.
 pub fn blockers_after(position: Position, shift: Shift) -> Int {
   lifted = position.top(shift.from)

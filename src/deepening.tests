@@ -1,0 +1,51 @@
+import ./made_up
+import ./plan { Plan }
+
+// The extra lifts in the plan that the search finds, or none if it finds that there's no plan.
+fn fewest(problem: Bay, memory: Int = default_memory) -> Int? {
+  var search = Deepening.new(problem, memory)
+  loop {
+    finding = search.step() else continue
+    :shortest(shifts) = finding else return none
+    expect shifts.size == search.limit
+    return Plan.replay(problem, position.moves_for(problem, shifts)).extra_lifts()
+  }
+}
+
+test "a bay that needs no digging takes no extra lift" {
+  expect fewest(bay.parse("height 2\nstack B:1 A:1\npickup " + each("", "A", "A B"))) == 0
+}
+
+test "moving a container that isn't in the way can save a lift" {
+  // With B put on C, both E and D can go to the stack that it left.
+  expect fewest(bay.parse("height 4\nstack A:1 D:1 E:1\nstack B:1\nstack C:1\npickup A B C D E"))
+    == 3
+}
+
+test "a container beyond reach of a free place is lifted twice" {
+  text = "height 2\nreach 1\nstack A:1 X:1 \nstack Y:1 Z:1\nstack W:1 V:1\nstack\npickup A"
+  expect fewest(bay.parse(text)) == 3
+}
+
+test "a light container is moved to make room for a heavy one" {
+  text = "height 3\nreach 1\nmargin 0\nstack A:9 B:9\nstack C:1\nstack D:1\npickup A"
+  expect fewest(bay.parse(text)) == 2
+}
+
+test "a bay is impossible once every position has been tried" {
+  expect fewest(bay.parse("height 2\nstack A:1 B:1\npickup A")) is none
+
+  // C can go back and forth for ever, but it's always either on top of B or in B's only place.
+  expect fewest(bay.parse("height 3\nmargin 0\nstack A:9 B:9\nstack C:1\npickup A")) is none
+}
+
+test "it agrees with the old planner" (seed: Int) {
+  small = made_up.small_bay(seed)
+  expect fewest(small) == made_up.old_fewest(small)
+}
+
+test "it finds as short a plan when its memory runs out" (seed: Int) {
+  small = made_up.sized_bay(seed, 3, 4, 6)
+  expected = made_up.old_fewest(small) else return
+  expect fewest(small, memory: each(0, 500)) == expected
+}
