@@ -36,7 +36,7 @@ spec fn moved(stacks: [List<Container>], move: Move) -> [List<Container>] {
   lifted.with_item_at(to, stacks[to] + [top(source)])
 }
 
-spec fn stacks_after(start: [List<Container>], moves: [Move]) -> [List<Container>] {
+pub spec fn stacks_after(start: [List<Container>], moves: [Move]) -> [List<Container>] {
   last = moves.last() else return start
   moved(stacks_after(start, moves[..moves.size - 1]), last)
 }
