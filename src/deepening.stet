@@ -30,8 +30,7 @@ pub type Deepening {
 }
 
 pub fn Deepening.new(bay: Bay, memory: Int = default_memory) -> Deepening {
-  var start = Position.new(bay)
-  start.load_trucks(bay.crane, _ => {})
+  start = Position.ready(bay)
   Deepening {
     limit: bound.lifts_needed(start),
     crane: bay.crane,

@@ -90,6 +90,13 @@ pub fn Position.load_trucks(edit self, crane: Crane, on_move: fn(Move)) {
   while @load_truck(crane) is some(move) { on_move(move) }
 }
 
+// Where the searches start: the bay once the trucks that need no digging have gone.
+pub fn Position.ready(bay: Bay) -> Position {
+  var start = Position.new(bay)
+  start.load_trucks(bay.crane, _ => {})
+  start
+}
+
 // The position after a shift, and after the trucks that it lets in.
 pub fn Position.after(self, crane: Crane, shift: Shift) -> Position {
   var next = copy self

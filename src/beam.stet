@@ -1,0 +1,121 @@
+// A beam search, which finds good plans quickly but proves nothing. After each lift it keeps only
+// the positions that look best.
+import ./bay { Bay }
+import ./bound
+import ./crane { Crane }
+import ./position { Position, Shift }
+
+// What makes a position look good.
+pub type Aim =
+  | dig   // being furthest through the pickups, which tends to find some plan
+  | tidy  // needing the fewest more lifts, which tends to find a short one
+
+pub data Beam {
+  aim: Aim,
+  width: Size,     // how many positions it keeps
+  max_lifts: Int,  // Longer plans aren't wanted.
+}
+
+// Of two ranks, the lower is the more promising.
+type Rank = (Int, Int, Int)
+
+data Node { position: Position, key: List<u8>, shifts: List<Shift>, rank: Rank }
+
+fn Aim.rank_shift(self, position: Position, shift: Shift) -> Rank {
+  blockers = bound.blockers_after(position, shift)
+  is_detour = Int(position.soonest(shift.from) != position.served)
+
+  // The best place is on a container that's due just after it, and failing that, just before it.
+  gap = (position.soonest(shift.to) - position.top(shift.from).due).abs()
+  match self {
+    :dig => (is_detour, blockers, gap)
+    :tidy => (blockers, is_detour, gap)
+  }
+}
+
+fn Aim.rank_position(self, position: Position, needed: Int) -> Rank {
+  var cover = 0, room = 0
+  for at, stack in position.stacks {
+    room += position.soonest(at)
+    cover += stack.count(slot => slot.soonest == position.served)
+  }
+
+  match self {
+    :dig => (-position.served, cover + needed, -room)
+    :tidy => (needed, -room, cover)
+  }
+}
+
+// Every shift from a position, with the most promising first.
+fn Aim.shifts_from(self, position: Position) -> List<Shift> {
+  var ranked = List<(Rank, Shift)>()
+  for from, stack in position.stacks {
+    for to in 0..position.stacks.size {
+      if stack.is_empty() or to == from { continue }
+      ranked.push((@rank_shift(position, Shift { from, to }), Shift { from, to }))
+    }
+  }
+
+  ranked.sort_by(((rank, _)) => rank)
+  ranked.map(((_, shift)) => shift)
+}
+
+// A node's most promising children. A wider beam also tries more of them.
+fn Beam.children<E>(
+  self,
+  crane: Crane,
+  node: Node,
+  seen: Set<List<u8>>,
+  on_step: fn() fails E,
+) -> List<Node> {
+  spare = @max_lifts - node.shifts.size - 1
+  var children = List<Node>()
+  for shift in @aim.shifts_from(node.position) {
+    on_step()
+    if bound.blockers_after(node.position, shift) > spare { continue }
+    if not node.position.is_allowed(crane, shift.as_move()) { continue }
+
+    position = node.position.after(crane, shift)
+    needed = bound.lifts_needed(position)
+    key = position.key()
+    if needed > spare or seen.has(key) { continue }
+
+    rank = @aim.rank_position(position, needed)
+    children.push(Node { position, key, shifts: node.shifts + [shift], rank })
+    if children.size == 4 + @width.isqrt() { break }
+  }
+
+  children
+}
+
+fn Beam.keep_best(self, edit nodes: List<Node>) {
+  var keys = Set<List<u8>>()
+  nodes.sort_by(node => node.rank)
+  nodes.retain(node => keys.add(node.key))
+  nodes.truncate(@width)
+}
+
+// Calls `on_step` often, which can fail to stop the search.
+pub fn Beam.search<E>(self, bay: Bay, on_step: fn() fails E) -> List<Shift>? {
+  start = Position.ready(bay)
+  var nodes: List<Node> = [Node { position: start, key: start.key(), shifts: [], rank: (0, 0, 0) }]
+  var seen = Set<List<u8>>()
+
+  while not nodes.is_empty() {
+    for node in nodes {
+      if node.position.is_done() { return node.shifts }
+      seen.add(node.key)
+    }
+
+    var next = List<Node>()
+    for node in nodes {
+      next.append(@children(bay.crane, node, seen, on_step))
+      if next.size > 4 * @width { @keep_best(edit next) }  // This only saves memory.
+    }
+
+    @keep_best(edit next)
+    nodes = next
+  }
+
+  none
+}
