@@ -19,7 +19,7 @@ data Visit { lifts: Int, limit: Int }
 data Frame { position: Position, next: Size = 0 }
 
 pub type Deepening {
-  pub readonly limit: Int,  // No plan has fewer extra lifts than this.
+  limit: Int,  // the most extra lifts that this pass allows
   crane: Crane,
   start: Position,
   frames: List<Frame>,
@@ -39,6 +39,9 @@ pub fn Deepening.new(bay: Bay, memory: Int = default_memory) -> Deepening {
     memory_left: memory,
   }
 }
+
+// No plan has fewer extra lifts than this, by the first bound and the passes that have ended.
+pub fn Deepening.lower_bound(self) -> Int { @limit }
 
 // Takes one small step, and returns what the search has found if that ends it.
 pub fn Deepening.step(edit self) -> Finding? {

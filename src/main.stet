@@ -20,9 +20,9 @@ const bad_input: u8 = 2
 const lost_output: u8 = 3
 
 table exit_code(outcome: Outcome) -> u8 {
-  :shortest(_)  => 0
-  :impossible   => 1
-  :undecided(_) => 4
+  :shortest(_) or :unproved(_, _) => 0
+  :impossible                     => 1
+  :undecided(_)                   => 4
 }
 
 fn extra_lifts(count: Int) -> Text { count.with_noun("extra lift", "extra lifts") }
@@ -30,6 +30,8 @@ fn extra_lifts(count: Int) -> Text { count.with_noun("extra lift", "extra lifts"
 fn verdict(outcome: Outcome) -> Text {
   match outcome {
     :shortest(plan) => "Shortest plan: {extra_lifts(plan.extra_lifts())}. No plan has fewer."
+    :unproved(plan, at_least) => "Best plan found in time: {extra_lifts(plan.extra_lifts())}.\n"
+      + "A shorter one may exist, but none has fewer than {at_least.with_commas()}. Search for longer with --time."
     :impossible => "Impossible: no sequence of allowed lifts serves every truck."
     :undecided(at_least) => "Out of time: no plan was found, but the bay may still have one.\n"
       + "It would need at least {extra_lifts(at_least)}. Search for longer with --time."
@@ -39,9 +41,10 @@ fn verdict(outcome: Outcome) -> Text {
 fn print_outcome(outcome: Outcome) {
   io.with_stdout(add => {
     add("{verdict(outcome)}\n")
-    :shortest(plan) = outcome else return
-    add("\n")
-    sheet.write(plan, piece => add(piece))
+    if outcome is :shortest(plan) | :unproved(plan, _) {
+      add("\n")
+      sheet.write(plan, piece => add(piece))
+    }
   })
 }
 

@@ -40,6 +40,15 @@ test "an impossible bay is called so only when there's time to show it" with sce
   })
 }
 
+test "a plan that isn't proved shortest isn't called so" {
+  problem = bay.parse(buried)
+  :shortest(plan) = planner.solve(problem, () => false) else panic("the bay has a plan")
+  expect exit_code(:unproved(plan, 0)) == 0
+  expect verdict(:unproved(plan, 0))
+    == "Best plan found in time: 1 extra lift.\n"
+      + "A shorter one may exist, but none has fewer than 0. Search for longer with --time."
+}
+
 fn refusal(message: Str) -> CommandResult {
   CommandResult { exit_code: 2, stderr: "crane-moves: {message}\n" }
 }

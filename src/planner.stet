@@ -1,13 +1,24 @@
-// Runs the search, and decides what may be said about its result.
+// Runs the two searches in turns, and decides what may be said about their results. Deepening
+// raises the lower bound, beams shorten the best plan, and a plan is the shortest once they meet.
 import ./bay { Bay }
+import ./beam { Beam }
 import ./deepening { Deepening }
 import ./plan { Plan }
 import ./position { Shift }
 
+// The beams of each pair of turns are twice as wide as the last. After these turns, wider ones
+// would take much memory and seldom help, so deepening has the rest of the time.
+const beam_turns = 26
+const min_steps_per_turn = 1000
+
+// Any plan has `at_least` extra lifts. The last two cases mean that time ran out.
 pub type Outcome =
   | shortest(Plan)
   | impossible
-  | undecided(at_least: Int)  // Time ran out. Any plan has at least this many extra lifts.
+  | unproved(Plan, at_least: Int)
+  | undecided(at_least: Int)
+
+type OutOfTime {}
 
 fn replayed(bay: Bay, shifts: [Shift]) -> Plan {
   Plan.replay(bay, position.moves_for(bay, shifts)) catch _ {
@@ -15,13 +26,54 @@ fn replayed(bay: Bay, shifts: [Shift]) -> Plan {
   }
 }
 
+fn beam_for(turn: Size, bay: Bay, best: Plan?) -> Beam? {
+  if turn >= beam_turns { return none }
+
+  // Until there's a plan to beat, this keeps a beam that's lost from wandering for ever.
+  patience = (turn + 4) * bay.stacks.sum(stack => stack.size)
+  Beam {
+    aim: if turn % 2 == 0 { :dig } else { :tidy },
+    width: 1 << (turn / 2),
+    max_lifts: if best is some(plan) { plan.extra_lifts() - 1 } else { patience },
+  }
+}
+
+// What can be said so far, given that no plan has fewer than `at_least` extra lifts.
+fn judge(take best: Plan?, at_least: Int) -> Outcome {
+  plan = take best else return :undecided(at_least)
+  if plan.extra_lifts() < at_least { panic("no plan beats the lower bound") }
+  if plan.extra_lifts() == at_least { :shortest(plan) } else { :unproved(plan, at_least) }
+}
+
+// Turns are measured in steps and not in time, so a search that finishes always gives the same
+// plan.
 pub fn solve(bay: Bay, is_time_up: fn() -> Bool) -> Outcome {
-  var search = Deepening.new(bay)
+  var search = Deepening.new(bay), best: Plan? = none, turn = 0
   loop {
-    match search.step() {
-      some(:shortest(shifts)) => return :shortest(replayed(bay, shifts))
-      some(:no_plan) => return :impossible
-      none => if is_time_up() { return :undecided(search.limit) }
+    var steps = min_steps_per_turn
+    if beam_for(turn, bay, best) is some(beam) {
+      found = beam.search(bay, () => {
+        steps += 1
+        if is_time_up() { fail OutOfTime {} }
+      }) catch _ {
+        return judge(best, search.lower_bound())
+      }
+
+      if found is some(shifts) { best = replayed(bay, shifts) }
     }
+
+    best_lifts = best?.extra_lifts()
+    for _ in 0..steps {
+      if best_lifts == search.lower_bound() or is_time_up() {
+        return judge(best, search.lower_bound())
+      }
+
+      finding = search.step() else continue
+      if finding is :shortest(shifts) { return judge(replayed(bay, shifts), search.lower_bound()) }
+      if best is not none { panic("a bay with a plan isn't impossible") }
+      return :impossible
+    }
+
+    turn += 1
   }
 }

@@ -1,0 +1,43 @@
+import ./made_up
+
+// Solves with a clock that runs out after it has been read this many times.
+fn solve_within(problem: Bay, readings: Int) -> Outcome {
+  var count = 0
+  solve(problem, () => {
+    count += 1
+    count > readings
+  })
+}
+
+test "given time, it agrees with the old planner" (seed: Int) {
+  small = made_up.small_bay(seed)
+  outcome = solve(small, () => false)
+  match made_up.old_fewest(small) {
+    some(fewest) => expect outcome is :shortest(plan) and plan.extra_lifts() == fewest
+    none => expect outcome is :impossible
+  }
+}
+
+test "whenever time runs out, what it says is true" (seed: Int) {
+  small = made_up.small_bay(seed)
+  fewest = made_up.old_fewest(small)
+  for readings in [0, 1, 2, 4, 8, 16, 32, 64, 128, 256, 512, 1024, 2048] {
+    match solve_within(small, readings) {
+      :shortest(plan) => expect plan.extra_lifts() == fewest
+      :impossible => expect fewest is none
+      :unproved(plan, at_least) => expect fewest is some(n) and at_least <= n <= plan.extra_lifts()
+      :undecided(at_least) => if fewest is some(n) { expect at_least <= n }
+    }
+  }
+}
+
+test "more time takes a hard bay from no plan, to an unproved one, to the shortest" {
+  hard = made_up.sized_bay(3, 5, 4, 16, limits: "reach 1")
+  expect solve_within(hard, 0) is :undecided(_)
+  expect solve_within(hard, 1000) is :unproved(_, _)
+  expect solve(hard, () => false) is :shortest(_)
+}
+
+test "a bay that needs no digging needs no time" {
+  expect solve_within(bay.parse("height 2\nstack B:1 A:1\npickup A B"), 0) is :shortest(_)
+}
