@@ -5,6 +5,7 @@ import cli
 import io
 import system
 import ./bay { Bay }
+import ./obstacle { Obstacle }
 import ./planner { Outcome }
 import ./sheet
 
@@ -21,18 +22,28 @@ const lost_output: u8 = 3
 
 table exit_code(outcome: Outcome) -> u8 {
   :shortest(_) or :unproved(_, _) => 0
-  :impossible                     => 1
+  :impossible(_)                  => 1
   :undecided(_)                   => 4
 }
 
 fn extra_lifts(count: Int) -> Text { count.with_noun("extra lift", "extra lifts") }
+
+fn why_impossible(cause: Obstacle?) -> Text {
+  match cause {
+    some(:too_heavy(container)) =>
+      "{container.name} has to move, but the crane can't lift {bay.tonnes_text(container.weight)}"
+    some(:no_room(container)) =>
+      "the other stacks have no room for what's on top of {container.name}"
+    none => "no sequence of allowed lifts serves every truck"
+  }
+}
 
 fn verdict(outcome: Outcome) -> Text {
   match outcome {
     :shortest(plan) => "Shortest plan: {extra_lifts(plan.extra_lifts())}. No plan has fewer."
     :unproved(plan, at_least) => "Best plan found in time: {extra_lifts(plan.extra_lifts())}.\n"
       + "A shorter one may exist, but none has fewer than {at_least.with_commas()}. Search for longer with --time."
-    :impossible => "Impossible: no sequence of allowed lifts serves every truck."
+    :impossible(cause) => "Impossible: {why_impossible(cause)}."
     :undecided(at_least) => "Out of time: no plan was found, but the bay may still have one.\n"
       + "It would need at least {extra_lifts(at_least)}. Search for longer with --time."
   }

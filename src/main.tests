@@ -40,6 +40,20 @@ test "an impossible bay is called so only when there's time to show it" with sce
   })
 }
 
+test "an obstacle is named, with no search" with scenarios {
+  with_tool(() => {
+    expect run_command("--time 0s", input: buried + "capacity 20") == CommandResult {
+      exit_code: 1,
+      stdout: "Impossible: A has to move, but the crane can't lift 24 t.\n",
+    }
+
+    expect run_command("--time 0s", input: "height 2\nstack A:1 B:1\npickup A") == CommandResult {
+      exit_code: 1,
+      stdout: "Impossible: the other stacks have no room for what's on top of A.\n",
+    }
+  })
+}
+
 test "a plan that isn't proved shortest isn't called so" {
   problem = bay.parse(buried)
   :shortest(plan) = planner.solve(problem, () => false) else panic("the bay has a plan")

@@ -3,6 +3,7 @@
 import ./bay { Bay }
 import ./beam { Beam }
 import ./deepening { Deepening }
+import ./obstacle { Obstacle }
 import ./plan { Plan }
 import ./position { Shift }
 
@@ -14,7 +15,7 @@ const min_steps_per_turn = 1000
 // Any plan has `at_least` extra lifts. The last two cases mean that time ran out.
 pub type Outcome =
   | shortest(Plan)
-  | impossible
+  | impossible(Obstacle?)  // With no obstacle, the search has tried every position.
   | unproved(Plan, at_least: Int)
   | undecided(at_least: Int)
 
@@ -48,6 +49,8 @@ fn judge(take best: Plan?, at_least: Int) -> Outcome {
 // Turns are measured in steps and not in time, so a search that finishes always gives the same
 // plan.
 pub fn solve(bay: Bay, is_time_up: fn() -> Bool) -> Outcome {
+  if obstacle.find(bay) is some(found) { return :impossible(found) }
+
   var search = Deepening.new(bay), best: Plan? = none, turn = 0
   loop {
     var steps = min_steps_per_turn
@@ -71,7 +74,7 @@ pub fn solve(bay: Bay, is_time_up: fn() -> Bool) -> Outcome {
       finding = search.step() else continue
       if finding is :shortest(shifts) { return judge(replayed(bay, shifts), search.lower_bound()) }
       if best is not none { panic("a bay with a plan isn't impossible") }
-      return :impossible
+      return :impossible(none)
     }
 
     turn += 1

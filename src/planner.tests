@@ -14,7 +14,7 @@ test "given time, it agrees with the old planner" (seed: Int) {
   outcome = solve(small, () => false)
   match made_up.old_fewest(small) {
     some(fewest) => expect outcome is :shortest(plan) and plan.extra_lifts() == fewest
-    none => expect outcome is :impossible
+    none => expect outcome is :impossible(_)
   }
 }
 
@@ -24,7 +24,7 @@ test "whenever time runs out, what it says is true" (seed: Int) {
   for readings in [0, 1, 2, 4, 8, 16, 32, 64, 128, 256, 512, 1024, 2048] {
     match solve_within(small, readings) {
       :shortest(plan) => expect plan.extra_lifts() == fewest
-      :impossible => expect fewest is none
+      :impossible(_) => expect fewest is none
       :unproved(plan, at_least) => expect fewest is some(n) and at_least <= n <= plan.extra_lifts()
       :undecided(at_least) => if fewest is some(n) { expect at_least <= n }
     }

@@ -1,0 +1,36 @@
+// Reasons that a bay is impossible which need no search. A search could only show the same by
+// trying every position, and a bay of real size has too many.
+import ./bay { Bay, Container }
+import ./crane { CraneRules, Lift }
+import ./position { Position }
+
+pub type Obstacle =
+  | too_heavy(Container)  // It's wanted, or on top of one that is, and the crane can't lift it.
+  | no_room(Container)    // It's wanted, and the other stacks can't hold what's on top of it.
+
+// A container is first uncovered by the time that its truck comes. All that's still in the bay then
+// has to be in the other stacks, apart from the container itself and those beneath it.
+fn has_room(bay: Bay, containers: Int, due: Size, tier: Size) -> Bool {
+  elsewhere = containers - due - (tier + 1)
+  elsewhere.ceil_div(bay.crane.height) < bay.stacks.size
+}
+
+pub fn find(bay: Bay) -> Obstacle? {
+  start = Position.new(bay)
+  containers = bay.stacks.sum(stack => stack.size)
+  for from, stack in start.stacks {
+    for tier, slot in stack {
+      // Neither it nor anything beneath it is wanted, so it never has to move.
+      if slot.soonest == start.trucks { continue }
+
+      container = bay.stacks[from][tier]
+      lift = Lift { weight: container.weight, from, to: none, beneath: [] }
+      if CraneRules.check(bay.crane, lift) == :too_heavy { return :too_heavy(container) }
+      if slot.due < start.trucks and not has_room(bay, containers, slot.due, tier) {
+        return :no_room(container)
+      }
+    }
+  }
+
+  none
+}

@@ -1,0 +1,25 @@
+import ./made_up
+
+fn obstacle_in(text: Str) -> Obstacle? { find(bay.parse("height 3\ncapacity 30\n{text}")) }
+
+test "a container that's too heavy matters only if it has to move" {
+  expect obstacle_in("stack A:31\npickup A") is some(:too_heavy(heavy)) and heavy.name == "A"
+  expect obstacle_in("stack A:1 X:31\nstack\npickup A") is some(:too_heavy(heavy))
+    and heavy.name == "X"
+  expect obstacle_in("stack X:31 A:30\nstack Y:31\npickup A") is none
+}
+
+test "there has to be room for what's on top, once the earlier trucks have gone" {
+  stacks = "stack A:1 X:1 Y:1\nstack Z:1 B:1"
+  expect obstacle_in("{stacks}\npickup A B") is some(:no_room(buried)) and buried.name == "A"
+  expect obstacle_in("{stacks}\npickup B A") is none
+}
+
+test "a huge height limit leaves room" {
+  expect find(bay.parse("height {Int.max_value()}\nstack A:1 X:1\nstack\nstack\npickup A")) is none
+}
+
+test "the old planner finds no plan for a bay with an obstacle" (seed: Int) {
+  small = made_up.small_bay(seed)
+  if find(small) is not none { expect made_up.old_fewest(small) is none }
+}
