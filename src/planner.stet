@@ -22,6 +22,8 @@ pub type Outcome =
 type OutOfTime {}
 
 fn replayed(bay: Bay, shifts: [Shift]) -> Plan {
+  claim result.bay == bay
+
   Plan.replay(bay, position.moves_for(bay, shifts)) catch _ {
     panic("a search proposes only plans that replay")
   }
@@ -49,6 +51,23 @@ fn judge(take best: Plan?, at_least: Int) -> Outcome {
 // Turns are measured in steps and not in time, so a search that finishes always gives the same
 // plan.
 pub fn solve(bay: Bay, is_time_up: fn() -> Bool) -> Outcome {
+  // A plan is for the bay that was asked about, so Plan's claims are about that bay.
+  claim if result is :shortest(plan) | :unproved(plan, _) { plan.bay == bay }
+
+  // A plan is called shortest only if it has no more extra lifts than the search's lower bound.
+  claim if result is :shortest(plan) {
+    last Deepening.lower_bound returned fewest and plan.extra_lifts() == fewest
+  }
+
+  // A bay is called impossible only on evidence, whatever the clock says.
+  claim if result is :impossible(cause) {
+    if cause is none {
+      Deepening.step returned some(:no_plan)
+    } else {
+      obstacle.find returned some(_)
+    }
+  }
+
   if obstacle.find(bay) is some(found) { return :impossible(found) }
 
   var search = Deepening.new(bay), best: Plan? = none, turn = 0
