@@ -5,6 +5,10 @@ import ./bound
 import ./crane { Crane }
 import ./position { Position, Shift }
 
+// A beam tries only this many stacks to either side, which is all of any real bay. Ranking every
+// pair of stacks in a huge one would take gigabytes, and run far past the time limit.
+const max_distance = 40
+
 // What makes a position look good.
 pub type Aim =
   | dig   // being furthest through the pickups, which tends to find some plan
@@ -46,11 +50,11 @@ fn Aim.rank_position(self, position: Position, needed: Int) -> Rank {
   }
 }
 
-// Every shift from a position, with the most promising first.
+// The shifts from a position, with the most promising first.
 fn Aim.shifts_from(self, position: Position) -> List<Shift> {
   var ranked = List<(Rank, Shift)>()
   for from, stack in position.stacks {
-    for to in 0..position.stacks.size {
+    for to in max(from - max_distance, 0)..min(from + max_distance + 1, position.stacks.size) {
       if stack.is_empty() or to == from { continue }
       ranked.push((@rank_shift(position, Shift { from, to }), Shift { from, to }))
     }
