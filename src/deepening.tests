@@ -49,3 +49,46 @@ test "it finds as short a plan when its memory runs out" (seed: Int) {
   expected = made_up.old_fewest(small) else return
   expect fewest(small, memory: each(0, 500)) == expected
 }
+
+// Whether the trucks can be served within this many extra lifts, by a plain search for a crane
+// whose only limit is height. Each container is its truck's number. It prunes only by blockers.
+fn can_serve(take stacks: List<List<Int>>, height: Int, truck: Int, lifts: Int) -> Bool {
+  if stacks.all(stack => stack.is_empty()) { return true }
+  if stacks.find_where(stack => stack.last() == truck) is some(at) {
+    _ = stacks[at].pop()
+    return can_serve(stacks, height, truck + 1, lifts)
+  }
+
+  var blockers = 0
+  for stack in stacks {
+    for tier, due in stack { blockers += Int(stack[..tier].any(below => below < due)) }
+  }
+
+  if blockers > lifts { return false }
+
+  for from in 0..stacks.size {
+    for to in 0..stacks.size {
+      if to == from or stacks[to].size == height { continue }
+      var next = copy stacks
+      lifted = next[from].pop() else continue
+      next[to].push(lifted)
+      if can_serve(next, height, truck, lifts - 1) { return true }
+    }
+  }
+
+  false
+}
+
+// Blocked layers matter most in bays that are too large for the old planner.
+test "a plain search can't beat it on larger bays" {
+  set_time_limit(120s)
+  (width, height, count) = each((3, 5, 10), (4, 4, 12), (5, 4, 14))
+  larger = made_up.sized_bay(each(0..25), width, height, count)
+  lifts = fewest(larger) else panic("these bays have room to dig out any container")
+  stacks = larger.stacks.map(stack => stack.map(container => {
+    Int(larger.pickups.find(container.name) else panic("every container is wanted"))
+  }))
+
+  expect not can_serve(stacks, height, 0, lifts - 1) or lifts == 0
+  expect can_serve(stacks, height, 0, lifts)
+}
