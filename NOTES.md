@@ -3,7 +3,7 @@
 ## Open questions
 - The spec names rules for stack height, reach and weight, but doesn't say what they are. The ones
   in yard/crane.go are the builder's reading. Are they the yard's?
-- May the crane move a container that isn't on top of the one due next? It may here, since that
+- May the crane move a container that isn't covering the one due next? It may here, since that
   can save lifts. A yard that forbids it would need longer plans for some bays.
 
 ## Rules that must always hold
@@ -14,3 +14,16 @@
 4. A bay is called impossible only when it has no plan. Running out of time is never reported so.
 5. Wherever the new search and the old Go planner both finish, they count the same extra lifts.
 6. Each drawing on the sheet shows the bay as it is after that lift.
+7. Taking a container out of the bay never makes Go refuse a lift that it would have allowed. The
+   search loads each truck as soon as it can, so rules 3 and 4 depend on this.
+
+## Other rules
+- A container that's in no pickup line stays in the bay, and may end up in any stack.
+- A truck pulls up beside the stack that it's loaded from, so reach doesn't apply to it.
+- Reach counts stacks sideways. A lift clears any stack in between, however high.
+- A starting stack may break the weight margin, but one above the height limit is refused.
+- A `stack` line with no containers is an empty stack. Several `pickup` lines are joined in order.
+- Names are case-sensitive, in visible ASCII without `:` or `#`. Weights have up to three decimals.
+- A search that finishes gives the same plan each time. One that runs out of time may not.
+- `--time` limits the search, and not reading the bay or printing the sheet.
+- An impossible bay with many positions and no plain obstacle is reported as out of time.
