@@ -1,5 +1,8 @@
 // Asks the yard's Go module whether a lift is allowed. crane.go answers the port, and the rules
 // themselves are in yard/crane.go.
+//
+// To call a plan shortest is to speak of lifts that Go was never asked about, and a proof can't
+// read Go. So the rules are stated again here, and each of Go's answers is checked against them.
 
 pub type Kilograms = Int where it >= 0
 
@@ -12,11 +15,40 @@ pub data Crane {
 }
 
 // `to` is a stack, or none for a truck. `beneath` has the weights that are in that stack already.
-pub data Lift { weight: Kilograms, from: Int, to: Int?, beneath: List<Kilograms> }
+pub data Lift { weight: Kilograms, from: Size, to: Size?, beneath: List<Kilograms> }
 
 // too_heavy means that the crane can't lift the container at all, from or to anywhere.
 pub type Ruling = allowed | too_heavy | too_far | too_high | crushes
 
 pub port CraneRules {
   check(crane: Crane, lift: Lift) readonly -> Ruling
+    guarded claim (result == :too_heavy) == not crane.can_lift(lift.weight)
+    guarded claim (result == :allowed) == crane.allows(lift)
+}
+
+spec fn is_within(amount: Int, limit: Int?) -> Bool {
+  if limit is some(most) { amount <= most }
+}
+
+pub spec fn Crane.can_lift(self, weight: Kilograms) -> Bool { is_within(weight, @capacity) }
+
+pub spec fn Crane.can_move(
+  self,
+  weight: Kilograms,
+  from: Int,
+  to: Int,
+  beneath: [Kilograms],
+) -> Bool {
+  @can_lift(weight)
+    and is_within(max(to - from, from - to), @reach)
+    and beneath.size < @height
+    and every below in beneath { is_within(weight - below, @margin) }
+}
+
+spec fn Crane.allows(self, lift: Lift) -> Bool {
+  if lift.to is some(to) {
+    @can_move(lift.weight, lift.from, to, lift.beneath)
+  } else {
+    @can_lift(lift.weight)
+  }
 }

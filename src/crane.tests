@@ -31,3 +31,24 @@ test "taking a container out of a stack never stops another from going there" (
     expect CraneRules.check(any_crane, lighter) == :allowed
   }
 }
+
+// Each call is checked against the rules in crane.stet, and panics if Go disagrees with them.
+test "Go keeps the rules that the proofs go by, on both sides of every limit" {
+  small = Crane {
+    height: each(1, 2, 3),
+    reach: each(none, 1, 2),
+    capacity: each(none, 1),
+    margin: each(none, 0, 1),
+  }
+
+  stacks: List<List<Kilograms>> = [[], [0], [1], [2], [0, 2], [2, 0], [1, 1], [2, 2, 2]]
+  for weight in 0..3 {
+    to_truck = CraneRules.check(small, Lift { weight, from: 3, to: none, beneath: [] })
+    expect (to_truck == :allowed) == (small.capacity is none or weight < 2)
+    for to in 0..7 {
+      for beneath in stacks {
+        _ = CraneRules.check(small, Lift { weight, from: 3, to, beneath })
+      }
+    }
+  }
+}
