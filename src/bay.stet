@@ -5,12 +5,26 @@ type Tonnes = Decimal(3)  // Its units are kilograms.
 
 pub data Container { name: Text, weight: Kilograms }
 
-// Only `parse` makes one. So no two containers share a name, no stack is too high, and each pickup
-// names a different container that's in the bay.
+// Only `parse` makes one, so each pickup names a container that's in the bay.
 pub type Bay {
   pub readonly crane: Crane,
   pub readonly stacks: List<List<Container>>,  // each from the ground up
   pub readonly pickups: List<Text>,
+}
+  claim has_unique_names(@stacks)
+  claim every stack in @stacks { stack.size <= @crane.height }
+
+  // No container is picked up twice.
+  claim every later in 0..@pickups.size {
+    every earlier in 0..later { @pickups[earlier] != @pickups[later] }
+  }
+
+pub spec fn has_unique_names(stacks: [List<Container>]) -> Bool {
+  every at in 0..stacks.size, tier in 0..stacks[at].size, other in 0..stacks.size, other_tier in 0..stacks[other].size {
+    if stacks[at][tier].name == stacks[other][other_tier].name {
+      at == other and tier == other_tier
+    }
+  }
 }
 
 pub data Mistake { line: Int?, message: Text }
@@ -19,9 +33,12 @@ pub data Mistake { line: Int?, message: Text }
 type Draft {
   limits: Map<Text, Int> = Map(),
   names: Set<Text> = Set(),
-  stacks: List<(Int, List<Container>)> = [],
+  stacks: List<List<Container>> = [],
+  stack_lines: List<Int> = [],
   pickups: Map<Text, Int> = Map(),
 }
+  claim has_unique_names(@stacks)
+  claim every stack in @stacks, container in stack { @names.has(container.name) }
 
 pub fn tonnes_text(weight: Kilograms) -> Text {
   "{Tonnes.units(weight).text().without_trailing_zeros()} t"
@@ -56,6 +73,11 @@ fn Draft.set_limit(edit self, name: Str, value: Int?, expected: Str, line: Int) 
 fn Draft.add_stack(edit self, words: [Str], line: Int) {
   var stack = List<Container>()
   for word in words {
+    invariant @stacks == old @stacks
+    invariant every earlier in @stacks, container in earlier { @names.has(container.name) }
+    invariant every container in stack { @names.has(container.name) }
+    invariant has_unique_names(@stacks + [stack])
+
     container = parse_container(word, line)
     if @names.has(container.name) {
       fail Mistake { line, message: "two containers are named {container.name}" }
@@ -65,7 +87,8 @@ fn Draft.add_stack(edit self, words: [Str], line: Int) {
     stack.push(container)
   }
 
-  @stacks.push((line, stack))
+  @stacks.push(stack)
+  @stack_lines.push(line)
 }
 
 fn Draft.add_pickups(edit self, names: [Str], line: Int) {
@@ -97,8 +120,9 @@ fn Draft.finish(self) -> Bay {
     fail Mistake { line: none, message: "there's no stack line" }
   }
 
-  for (line, stack) in @stacks {
+  for at, stack in @stacks {
     if stack.size > height {
+      line = @stack_lines[at]
       fail Mistake { line, message: "this stack is {stack.size} high, and the limit is {height}" }
     }
   }
@@ -114,7 +138,7 @@ fn Draft.finish(self) -> Bay {
     margin: @limits.get("margin"),
   }
 
-  Bay { crane, stacks: @stacks.map(((_, stack)) => stack), pickups: @pickups.keys() }
+  Bay { crane, stacks: @stacks, pickups: @pickups.keys() }
 }
 
 pub fn parse(text: Str) -> Bay {

@@ -1,6 +1,6 @@
 // A plan, and the replay that's the only way to make one. The searches only propose moves.
 import ./bay { Bay, Container }
-import ./crane { CraneRules, Lift, Ruling }
+import ./crane { Crane, CraneRules, Lift, Ruling }
 
 // Lifts the top container of stack `from` to stack `to`, or to the next truck if that's none.
 pub data Move { from: Size, to: Size? }
@@ -10,11 +10,25 @@ pub type Stacks = List<List<Container>>
 pub type Fault = no_such_lift(Move) | wrong_container(Move) | refused(Move, Ruling) | truck_unserved
 
 pub type Plan { pub readonly bay: Bay, pub readonly moves: List<Move> }
-  // Each move takes a container that's on top of a stack.
-  claim every at, move in @moves { is_possible(stacks_after(@bay.stacks, @moves[..at]), move) }
+  claim is_plan(@bay, @moves)
 
-  // The containers that leave are the ones that the trucks came for, in order.
-  claim loaded(@bay.stacks, @moves) == @bay.pickups
+// What it means for moves to be a plan for a bay. The containers that leave are the ones that the
+// trucks came for, in order.
+pub spec fn is_plan(bay: Bay, moves: [Move]) -> Bool {
+  (every at, move in moves {
+    is_legal(bay.crane, stacks_after(bay.stacks, moves[..at]), move)
+  }) and loaded(bay.stacks, moves) == bay.pickups
+}
+
+pub spec fn extra_lifts_in(moves: [Move]) -> Int { moves.count(move => move.to is not none) }
+
+// The move takes a container that's on top of a stack, and the crane's rules allow it.
+pub spec fn is_legal(crane: Crane, stacks: [List<Container>], move: Move) -> Bool {
+  if not is_possible(stacks, move) { return false }
+  weight = top(stacks[move.from]).weight
+  to = move.to else return crane.can_lift(weight)
+  crane.can_move(weight, move.from, to, stacks[to].map(below => below.weight))
+}
 
 spec fn is_possible(stacks: [List<Container>], move: Move) -> Bool {
   move.from < stacks.size
@@ -42,7 +56,7 @@ pub spec fn stacks_after(start: [List<Container>], moves: [Move]) -> [List<Conta
 }
 
 // The names of the containers that the moves put on trucks.
-spec fn loaded(start: [List<Container>], moves: [Move]) -> [Text] {
+pub spec fn loaded(start: [List<Container>], moves: [Move]) -> [Text] {
   last = moves.last() else return []
   earlier = moves[..moves.size - 1]
   stacks = stacks_after(start, earlier)
@@ -87,6 +101,8 @@ fn lift_for(stacks: Stacks, move: Move) -> Lift? {
 pub fn Plan.replay(bay: Bay, moves: [Move]) -> Plan {
   claim if succeeds { result.bay == bay and result.moves == moves }
 
+  claim succeeds == is_plan(bay, moves)
+
   // Go was asked about every move, with this bay's crane, and allowed it.
   claim if succeeds {
     every at, move in moves {
@@ -101,6 +117,10 @@ pub fn Plan.replay(bay: Bay, moves: [Move]) -> Plan {
   var stacks = copy bay.stacks, served = 0
   for at, move in moves {
     invariant stacks == stacks_after(bay.stacks, moves[..at])
+    invariant every earlier in 0..at {
+      is_legal(bay.crane, stacks_after(bay.stacks, moves[..earlier]), moves[earlier])
+    }
+
     invariant 0 <= served <= bay.pickups.size
     invariant loaded(bay.stacks, moves[..at]) == bay.pickups[..served]
 
@@ -110,6 +130,7 @@ pub fn Plan.replay(bay: Bay, moves: [Move]) -> Plan {
 
     container = apply(edit stacks, move)
     if move.to is none {
+      proof loaded_grows(bay.stacks, moves, at + 1)
       if bay.pickups.get(served) != container.name { fail Fault.wrong_container(move) }
       served += 1
     }
@@ -120,4 +141,23 @@ pub fn Plan.replay(bay: Bay, moves: [Move]) -> Plan {
 }
 
 // The lifts that don't load a truck.
-pub fn Plan.extra_lifts(self) -> Int { @moves.count(move => move.to is not none) }
+pub fn Plan.extra_lifts(self) -> Int {
+  claim result == extra_lifts_in(@moves)
+
+  // Each of the other lifts serves one truck.
+  claim result == @moves.size - @bay.pickups.size
+
+  proof each_truck_takes_a_lift(@bay, @moves)
+  @moves.count(move => move.to is not none)
+}
+
+proof fn each_truck_takes_a_lift(bay: Bay, moves: [Move]) {
+  require every at, move in moves { is_possible(stacks_after(bay.stacks, moves[..at]), move) }
+  claim loaded(bay.stacks, moves).size + extra_lifts_in(moves) == moves.size
+}
+
+// A container that has left on a truck stays gone.
+pub proof fn loaded_grows(start: [List<Container>], moves: [Move], at: Int) {
+  require 0 <= at <= moves.size
+  claim loaded(start, moves[..at]).is_prefix_of(loaded(start, moves))
+}
