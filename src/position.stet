@@ -1,8 +1,9 @@
 // The bay as the searches see it, part of the way through a plan.
 import leb128
-import ./bay { Bay }
+import ./bay { Bay, Container }
 import ./crane { Crane, CraneRules, Kilograms, Lift }
 import ./plan { Move }
+import ./puzzle { State }
 
 // A container where it stands. `due` is its truck's place in the pickup order, or the number of
 // trucks if it stays in the bay. `soonest` is the least `due` from here down to the ground.
@@ -17,6 +18,34 @@ pub type Position {
   pub readonly served: Size,
   pub readonly blockers: Int,  // how many of the slots are blockers
 }
+  claim @state().is_valid()
+  claim @blockers == @state().blockers()
+
+pub spec fn Position.state(self) -> State {
+  State { stacks: @stacks, trucks: @trucks, served: @served }
+}
+
+// The slot has this container's weight, and its place in the pickup order.
+pub spec fn Slot.stands_for(self, container: Container, pickups: [Text]) -> Bool {
+  @weight == container.weight
+    and @due <= pickups.size
+    and every due, name in pickups { (name == container.name) == (due == @due) }
+}
+
+pub spec fn stand_for(slots: [List<Slot>], stacks: [List<Container>], pickups: [Text]) -> Bool {
+  slots.size == stacks.size
+    and (every at in 0..slots.size { slots[at].size == stacks[at].size })
+    and every at in 0..slots.size, tier in 0..slots[at].size {
+      slots[at][tier].stands_for(stacks[at][tier], pickups)
+    }
+}
+
+pub spec fn is_start(state: State, bay: Bay) -> Bool {
+  state.is_valid()
+    and state.served == 0
+    and state.trucks == bay.pickups.size
+    and stand_for(state.stacks, bay.stacks, bay.pickups)
+}
 
 // A blocker stands above a container that's due before it, so it needs an extra lift.
 pub fn Slot.is_blocker(self) -> Bool { @soonest < @due }
@@ -28,21 +57,48 @@ fn slot_on(stack: [Slot], due: Size, weight: Kilograms) -> Slot {
 
 // The bay before any lift, even one to a truck.
 pub fn Position.new(bay: Bay) -> Position {
+  claim is_start(result.state(), bay)
+
   trucks = bay.pickups.size
   var due_of = Map<Text, Size>(), stacks = List<List<Slot>>()
-  for due, name in bay.pickups { due_of[name] = due }
+  for due, name in bay.pickups {
+    invariant every earlier in 0..due { due_of.get(bay.pickups[earlier]) == earlier }
+    invariant every known, earlier in due_of { earlier < due and bay.pickups[earlier] == known }
 
-  for containers in bay.stacks {
+    due_of[name] = due
+  }
+
+  for at, containers in bay.stacks {
+    invariant stand_for(stacks, bay.stacks[..at], bay.pickups)
+    invariant every stack in stacks { puzzle.is_stacked(stack) }
+
     var stack = List<Slot>()
-    for container in containers {
+    for tier, container in containers {
+      invariant stack.size == tier and puzzle.is_stacked(stack)
+      invariant every below in 0..tier { stack[below].stands_for(containers[below], bay.pickups) }
+
       stack.push(slot_on(stack, due_of.get(container.name) else trucks, container.weight))
     }
 
     stacks.push(stack)
   }
 
+  proof dues_are_unique(State { stacks, trucks, served: 0 }, bay)
   blockers = stacks.sum(stack => stack.count(slot => slot.is_blocker()))
   Position { stacks, trucks, served: 0, blockers }
+}
+
+proof fn dues_are_unique(state: State, bay: Bay) {
+  require state.trucks == bay.pickups.size, stand_for(state.stacks, bay.stacks, bay.pickups)
+  claim state.has_unique_dues()
+  claim every stack in state.stacks, slot in stack { slot.due <= state.trucks }
+
+  // A slot that's wanted has the name that its truck asked for, and no two share a name.
+  prove every at in 0..state.stacks.size, tier in 0..state.stacks[at].size {
+    if state.stacks[at][tier].due < state.trucks {
+      bay.pickups[state.stacks[at][tier].due] == bay.stacks[at][tier].name
+    }
+  }
 }
 
 pub fn Position.is_done(self) -> Bool { @served == @trucks }
@@ -56,6 +112,12 @@ pub fn Position.top(self, stack: Size) -> Slot {
 
 // Asks Go.
 pub fn Position.is_allowed(self, crane: Crane, move: Move) -> Bool {
+  claim if move.to is some(to) {
+    to == move.from or result == @state().can_shift(crane, move.from, to)
+  } else {
+    @state().has_top(move.from) and result == crane.can_lift(@state().top(move.from).weight)
+  }
+
   var lift = Lift { weight: @top(move.from).weight, from: move.from, to: move.to, beneath: [] }
   if move.to is some(to) { lift.beneath = @stacks[to].map(slot => slot.weight) }
   CraneRules.check(crane, lift) == :allowed
@@ -66,6 +128,13 @@ pub fn Shift.reversed(self) -> Shift { Shift { from: @to, to: @from } }
 
 // Makes the shift, whether or not the crane could.
 pub fn Position.shift(edit self, shift: Shift) {
+  claim (old self).state().has_top(shift.from) and shift.to < old @stacks.size
+  claim @state() == (old self).state().shifted(shift.from, shift.to)
+
+  proof if @state().has_top(shift.from) and shift.to < @stacks.size {
+    puzzle.shifting_keeps_valid(@state(), shift.from, shift.to)
+  }
+
   lifted = @stacks[shift.from].pop() else panic("nothing is lifted from an empty stack")
   placed = slot_on(@stacks[shift.to], lifted.due, lifted.weight)
   @stacks[shift.to].push(placed)
@@ -74,11 +143,19 @@ pub fn Position.shift(edit self, shift: Shift) {
 
 // Loads the next truck if its container is free and Go allows it, and returns that move.
 fn Position.load_truck(edit self, crane: Crane) -> Move? {
+  spec before = (old self).state()
+  claim if result is some(move) {
+    before.can_load(crane, move.from) and @state() == before.loaded(move.from)
+  } else {
+    @state() == before and every from in 0..@stacks.size { not before.can_load(crane, from) }
+  }
+
   if @is_done() { return none }
   from = try @stacks.find_where(stack => stack.last()?.due == @served)
   move = Move { from, to: none }
   if not @is_allowed(crane, move) { return none }
 
+  proof puzzle.loading_keeps_valid(@state(), from)
   _ = @stacks[from].pop()
   @served += 1
   move
