@@ -1,8 +1,13 @@
 // Reasons that a bay is impossible which need no search. A search could only show the same by
 // trying every position, and a bay of real size has too many.
+part proofs/obstacle
+
 import ./bay { Bay, Container }
-import ./crane { CraneRules, Lift }
+import ./crane { Crane, CraneRules, Lift }
+import ./plan
 import ./position { Position }
+import ./puzzle { State }
+import ./solutions
 
 pub type Obstacle =
   | too_heavy(Container)  // It's wanted, or on top of one that is, and the crane can't lift it.
@@ -11,11 +16,17 @@ pub type Obstacle =
 // A container is first uncovered by the time that its truck comes. All that's still in the bay then
 // has to be in the other stacks, apart from the container itself and those beneath it.
 fn has_room(bay: Bay, containers: Int, due: Size, tier: Size) -> Bool {
+  proved require bay.crane.height >= 1
+  claim result == (containers - due <= tier + 1 + (bay.stacks.size - 1) * bay.crane.height)
+
   elsewhere = containers - due - (tier + 1)
   elsewhere.ceil_div(bay.crane.height) < bay.stacks.size
 }
 
 pub fn find(bay: Bay) -> Obstacle? {
+  claim if result is not none { plan.has_no_plan(bay) }
+  claim if result is some(:too_heavy(container)) { not bay.crane.can_lift(container.weight) }
+
   start = Position.new(bay)
   containers = bay.stacks.sum(stack => stack.size)
   for from, stack in start.stacks {
@@ -25,8 +36,13 @@ pub fn find(bay: Bay) -> Obstacle? {
 
       container = bay.stacks[from][tier]
       lift = Lift { weight: container.weight, from, to: none, beneath: [] }
-      if CraneRules.check(bay.crane, lift) == :too_heavy { return :too_heavy(container) }
+      if CraneRules.check(bay.crane, lift) == :too_heavy {
+        proof too_heavy_bay(bay, start.state(), from, tier)
+        return :too_heavy(container)
+      }
+
       if slot.due < start.trucks and not has_room(bay, containers, slot.due, tier) {
+        proof crowded_bay(bay, start.state(), from, tier)
         return :no_room(container)
       }
     }

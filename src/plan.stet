@@ -22,6 +22,19 @@ pub spec fn is_plan(bay: Bay, moves: [Move]) -> Bool {
 
 pub spec fn extra_lifts_in(moves: [Move]) -> Int { moves.count(move => move.to is not none) }
 
+// These two are about every list of moves, whether or not a search would try it.
+pub spec fn needs_at_least(bay: Bay, extra_lifts: Int) -> Bool {
+  opaque
+  every moves: List<Move> {
+    if is_plan(bay, moves) { extra_lifts_in(moves) >= extra_lifts }
+  }
+}
+
+pub spec fn has_no_plan(bay: Bay) -> Bool {
+  opaque
+  every moves: List<Move> { not is_plan(bay, moves) }
+}
+
 // The move takes a container that's on top of a stack, and the crane's rules allow it.
 pub spec fn is_legal(crane: Crane, stacks: [List<Container>], move: Move) -> Bool {
   if not is_possible(stacks, move) { return false }
@@ -42,7 +55,7 @@ spec fn top(stack: [Container]) -> Container {
   stack[stack.size - 1]
 }
 
-spec fn moved(stacks: [List<Container>], move: Move) -> [List<Container>] {
+pub spec fn moved(stacks: [List<Container>], move: Move) -> [List<Container>] {
   if not is_possible(stacks, move) { return stacks }
   source = stacks[move.from]
   lifted = stacks.with_item_at(move.from, source[..source.size - 1])

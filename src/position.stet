@@ -101,6 +101,15 @@ proof fn dues_are_unique(state: State, bay: Bay) {
   }
 }
 
+pub proof fn start_has_every_container(start: State, bay: Bay) {
+  require is_start(start, bay)
+  claim start.containers() == bay.stacks.sum(stack => stack.size)
+
+  prove every at in 0..=bay.stacks.size {
+    start.stacks[..at].sum(stack => stack.size) == bay.stacks[..at].sum(stack => stack.size)
+  }
+}
+
 pub fn Position.is_done(self) -> Bool { @served == @trucks }
 
 // When the first container in a stack is due, or the number of trucks if none is.

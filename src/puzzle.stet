@@ -170,6 +170,9 @@ pub spec fn State.is_valid(self) -> Bool {
     and @has_unique_dues()
 }
 
+// Those that are in the bay, and those that have left.
+pub spec fn State.containers(self) -> Int { @stacks.sum(stack => stack.size) + @served }
+
 pub spec fn State.blockers(self) -> Int {
   @stacks.sum(stack => stack.count(slot => slot.soonest < slot.due))
 }
@@ -178,14 +181,14 @@ pub proof fn shifting_keeps_valid(state: State, from: Int, to: Int) {
   require state.is_valid(), state.has_top(from), 0 <= to < state.stacks.size
 
   spec next = state.shifted(from, to)
-  claim next.is_valid()
+  claim next.is_valid() and next.containers() == state.containers()
   claim next.blockers()
     == state.blockers() + Int(next.top(to).is_blocker()) - Int(state.top(from).is_blocker())
 }
 
 pub proof fn loading_keeps_valid(state: State, from: Int) {
   require state.is_valid(), state.has_top(from), state.top(from).due == state.served < state.trucks
-  claim state.loaded(from).is_valid()
+  claim state.loaded(from).is_valid() and state.loaded(from).containers() == state.containers()
   claim state.loaded(from).blockers() == state.blockers()
 
   soonest_is_least(state.stacks[from], state.stacks[from].size - 1)

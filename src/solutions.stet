@@ -1,0 +1,83 @@
+// Every plan for a bay solves its puzzle. So what a search shows of the puzzle is true of the bay.
+import ./bay { Bay, Container }
+import ./crane { Crane }
+import ./plan { Move, extra_lifts_in, is_plan, loaded, stacks_after }
+import ./position { is_start, stand_for }
+import ./puzzle { State }
+
+// No list holds this many moves, so a puzzle that it doesn't solve has no plan at all.
+pub const endless = 1 << 56
+
+pub proof fn bounds_the_bay(bay: Bay, start: State, at_least: Int) {
+  require is_start(start, bay), not start.is_solvable(bay.crane, at_least - 1)
+  claim plan.needs_at_least(bay, at_least)
+
+  prove every moves: List<Move> {
+    if is_plan(bay, moves) { extra_lifts_in(moves) >= at_least }
+  } by {
+    rest_solves(bay, moves, 0, start)
+    puzzle.solvable_with_more(start, bay.crane, extra_lifts_in(moves), at_least - 1)
+  }
+}
+
+pub proof fn rules_out_the_bay(bay: Bay, start: State) {
+  require is_start(start, bay), not start.is_solvable(bay.crane, endless)
+  claim plan.has_no_plan(bay)
+
+  prove every moves: List<Move> { not is_plan(bay, moves) } by {
+    rest_solves(bay, moves, 0, start)
+    puzzle.solvable_with_more(start, bay.crane, extra_lifts_in(moves), endless)
+  }
+}
+
+// From the state that a plan's first moves lead to, the rest of them are a solution.
+proof fn rest_solves(bay: Bay, moves: [Move], at: Int, state: State) {
+  require is_plan(bay, moves), 0 <= at <= moves.size
+  require state.trucks == bay.pickups.size, state.served == loaded(bay.stacks, moves[..at]).size
+  require stand_for(state.stacks, stacks_after(bay.stacks, moves[..at]), bay.pickups)
+  decreases moves.size - at
+  claim state.is_solvable(bay.crane, extra_lifts_in(moves[at..]))
+
+  lifts = extra_lifts_in(moves[at..])
+  puzzle.solvable_if_done(state, bay.crane, lifts)
+  if at == moves.size { return }
+
+  move = moves[at]
+  stacks = stacks_after(bay.stacks, moves[..at])
+  prove plan.is_legal(bay.crane, stacks, move)
+  prove stacks_after(bay.stacks, moves[..at + 1]) == plan.moved(stacks, move)
+  prove lifts == extra_lifts_in(moves[at + 1..]) + Int(move.to is not none)
+  follows_move(state, stacks, bay.pickups, bay.crane, move)
+  if move.to is some(to) {
+    rest_solves(bay, moves, at + 1, state.shifted(move.from, to))
+    puzzle.solvable_by_shifting(state, bay.crane, move.from, to, lifts)
+  } else {
+    plan.loaded_grows(bay.stacks, moves, at + 1)
+    prove state.served < state.trucks
+      and bay.pickups[state.served] == stacks[move.from][stacks[move.from].size - 1].name
+    rest_solves(bay, moves, at + 1, state.loaded(move.from))
+    puzzle.solvable_by_loading(state, bay.crane, move.from, lifts)
+  }
+}
+
+proof fn follows_move(
+  state: State,
+  stacks: [List<Container>],
+  pickups: [Text],
+  crane: Crane,
+  move: Move,
+) {
+  require stand_for(state.stacks, stacks, pickups), plan.is_legal(crane, stacks, move)
+  claim state.has_top(move.from)
+  claim if move.to is some(to) {
+    state.can_shift(crane, move.from, to)
+      and stand_for(state.shifted(move.from, to).stacks, plan.moved(stacks, move), pickups)
+  } else {
+    crane.can_lift(state.top(move.from).weight)
+      and stand_for(state.loaded(move.from).stacks, plan.moved(stacks, move), pickups)
+  }
+
+  if move.to is some(to) {
+    prove state.stacks[to].map(slot => slot.weight) == stacks[to].map(below => below.weight)
+  }
+}
