@@ -186,6 +186,11 @@ pub proof fn shifting_keeps_valid(state: State, from: Int, to: Int) {
     == state.blockers() + Int(next.top(to).is_blocker()) - Int(state.top(from).is_blocker())
 }
 
+pub proof fn shifting_back(state: State, from: Int, to: Int) {
+  require state.is_valid(), state.has_top(from), 0 <= to < state.stacks.size
+  claim state.shifted(from, to).shifted(to, from) == state
+}
+
 pub proof fn loading_keeps_valid(state: State, from: Int) {
   require state.is_valid(), state.has_top(from), state.top(from).due == state.served < state.trucks
   claim state.loaded(from).is_valid() and state.loaded(from).containers() == state.containers()
