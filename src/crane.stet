@@ -52,3 +52,17 @@ spec fn Crane.allows(self, lift: Lift) -> Bool {
     @can_lift(lift.weight)
   }
 }
+
+// Taking a container out of a stack never stops another from going there. The search relies on this
+// when it loads each truck as soon as it can.
+pub proof fn Crane.allows_with_less(
+  self,
+  weight: Kilograms,
+  from: Int,
+  to: Int,
+  beneath: [Kilograms],
+  gone: Int,
+) {
+  require @can_move(weight, from, to, beneath), 0 <= gone < beneath.size
+  claim @can_move(weight, from, to, beneath.without(gone))
+}

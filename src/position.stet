@@ -1,9 +1,12 @@
 // The bay as the searches see it, part of the way through a plan.
+part proofs/loading
+
 import leb128
 import ./bay { Bay, Container }
 import ./crane { Crane, CraneRules, Kilograms, Lift }
 import ./plan { Move }
 import ./puzzle { State }
+import ./solutions
 
 // A container where it stands. `due` is its truck's place in the pickup order, or the number of
 // trucks if it stays in the bay. `soonest` is the least `due` from here down to the ground.
@@ -156,8 +159,10 @@ fn Position.load_truck(edit self, crane: Crane) -> Move? {
   claim if result is some(move) {
     before.can_load(crane, move.from) and @state() == before.loaded(move.from)
   } else {
-    @state() == before and every from in 0..@stacks.size { not before.can_load(crane, from) }
+    @state() == before and before.loads_no_truck(crane)
   }
+
+  claim is_as_good(@state(), before, crane)
 
   if @is_done() { return none }
   from = try @stacks.find_where(stack => stack.last()?.due == @served)
@@ -165,26 +170,49 @@ fn Position.load_truck(edit self, crane: Crane) -> Move? {
   if not @is_allowed(crane, move) { return none }
 
   proof puzzle.loading_keeps_valid(@state(), from)
+  proof loading_is_free(@state(), crane, from)
   _ = @stacks[from].pop()
   @served += 1
   move
 }
 
+// The two need just as many extra lifts.
+pub spec fn is_as_good(state: State, other: State, crane: Crane) -> Bool {
+  every lifts: Int {
+    state.is_solvable(crane, lifts) == other.is_solvable(crane, lifts)
+  }
+}
+
 // Loads every truck that can be loaded now. Waiting would never save a lift, since Go never refuses
 // one because a container has gone (see Check, in yard/crane.go).
 pub fn Position.load_trucks(edit self, crane: Crane, on_move: fn(Move)) {
-  while @load_truck(crane) is some(move) { on_move(move) }
+  claim is_as_good(@state(), (old self).state(), crane) and @state().loads_no_truck(crane)
+
+  while @load_truck(crane) is some(move) {
+    invariant is_as_good(@state(), (old self).state(), crane)
+
+    on_move(move)
+  }
 }
 
 // Where the searches start: the bay once the trucks that need no digging have gone.
 pub fn Position.ready(bay: Bay) -> Position {
+  claim solutions.speaks_for(result.state(), bay)
+  claim result.state().loads_no_truck(bay.crane)
+
   var start = Position.new(bay)
+  spec before = start.state()
   start.load_trucks(bay.crane, _ => {})
+  proof solutions.start_speaks_for(bay, before, start.state())
   start
 }
 
 // The position after a shift, and after the trucks that it lets in.
 pub fn Position.after(self, crane: Crane, shift: Shift) -> Position {
+  claim @state().has_top(shift.from) and shift.to < @stacks.size
+  claim is_as_good(result.state(), @state().shifted(shift.from, shift.to), crane)
+  claim result.state().loads_no_truck(crane)
+
   var next = copy self
   next.shift(shift)
   next.load_trucks(crane, _ => {})

@@ -51,6 +51,10 @@ pub spec fn State.can_shift(self, crane: Crane, from: Int, to: Int) -> Bool {
     and crane.can_move(@top(from).weight, from, to, @stacks[to].map(slot => slot.weight))
 }
 
+pub spec fn State.loads_no_truck(self, crane: Crane) -> Bool {
+  every from in 0..@stacks.size { not @can_load(crane, from) }
+}
+
 // Whether the crane can serve the remaining trucks with at most this many extra lifts.
 pub spec fn State.is_solvable(self, crane: Crane, lifts: Int) -> Bool {
   opaque

@@ -8,7 +8,27 @@ import ./puzzle { State }
 // No list holds this many moves, so a puzzle that it doesn't solve has no plan at all.
 pub const endless = 1 << 56
 
-pub proof fn bounds_the_bay(bay: Bay, start: State, at_least: Int) {
+// What can't be done from this state can't be done in the bay.
+pub spec fn speaks_for(state: State, bay: Bay) -> Bool {
+  (state.is_solvable(bay.crane, endless) or plan.has_no_plan(bay))
+    and every lifts in 0..=Int.max_value() {
+      state.is_solvable(bay.crane, lifts - 1) or plan.needs_at_least(bay, lifts)
+    }
+}
+
+pub proof fn start_speaks_for(bay: Bay, start: State, ready: State) {
+  require is_start(start, bay), position.is_as_good(ready, start, bay.crane)
+  claim speaks_for(ready, bay)
+
+  if not start.is_solvable(bay.crane, endless) { rules_out_the_bay(bay, start) }
+  prove every lifts in 0..=Int.max_value() {
+    ready.is_solvable(bay.crane, lifts - 1) or plan.needs_at_least(bay, lifts)
+  } by {
+    bounds_the_bay(bay, start, lifts)
+  }
+}
+
+proof fn bounds_the_bay(bay: Bay, start: State, at_least: Int) {
   require is_start(start, bay), not start.is_solvable(bay.crane, at_least - 1)
   claim plan.needs_at_least(bay, at_least)
 

@@ -1,0 +1,120 @@
+// Why it never costs a lift to load a truck at once. Whatever a solution does while that truck's
+// container is still in the bay, the crane could do without it.
+part of position
+
+proof fn loading_is_free(state: State, crane: Crane, from: Int) {
+  require state.is_valid(), state.can_load(crane, from)
+  claim is_as_good(state.loaded(from), state, crane)
+
+  puzzle.loading_keeps_valid(state, from)
+  prove every lifts: Int {
+    state.loaded(from).is_solvable(crane, lifts) == state.is_solvable(crane, lifts)
+  } by {
+    if state.is_solvable(crane, lifts) {
+      solves_without(state.loaded(from), state, from, state.stacks[from].size - 1, crane, lifts)
+    }
+
+    if state.loaded(from).is_solvable(crane, lifts) {
+      puzzle.solvable_by_loading(state, crane, from, lifts)
+    }
+  }
+}
+
+// The same containers, though `soonest` may differ.
+spec fn is_alike(one: [Slot], other: [Slot]) -> Bool {
+  one.size == other.size and every tier in 0..one.size {
+    one[tier].due == other[tier].due and one[tier].weight == other[tier].weight
+  }
+}
+
+proof fn alike_is_equal(one: [Slot], other: [Slot]) {
+  require is_alike(one, other), puzzle.is_stacked(one), puzzle.is_stacked(other)
+  claim one == other
+
+  prove every tier in 0..one.size { one[tier].soonest == other[tier].soonest }
+}
+
+// `early` has served the next truck, whose container `late` still has at this place.
+spec fn is_one_ahead(early: State, late: State, at: Int, tier: Int) -> Bool {
+  0 <= at < late.stacks.size == early.stacks.size
+    and 0 <= tier < late.stacks[at].size
+    and late.stacks[at][tier].due == late.served < late.trucks == early.trucks
+    and early.served == late.served + 1
+    and is_alike(early.stacks[at], late.stacks[at].without(tier))
+    and every other in 0..late.stacks.size {
+      other == at or is_alike(early.stacks[other], late.stacks[other])
+    }
+}
+
+proof fn solves_without(early: State, late: State, at: Int, tier: Int, crane: Crane, lifts: Int) {
+  require early.is_valid(), late.is_valid(), is_one_ahead(early, late, at, tier)
+  require late.is_solvable(crane, lifts)
+  decreases max(lifts + 1, 0)
+  claim early.is_solvable(crane, lifts)
+
+  puzzle.solvable_if_done(late, crane, lifts)
+  (from, goal) = late.first_move(crane, lifts)
+  if goal is some(to) {
+    next = late.shifted(from, to)
+    puzzle.shifting_keeps_valid(late, from, to)
+    if from == at and tier == late.stacks[at].size - 1 {
+      skips_its_shift(early, late, from, to)
+      solves_without(early, next, to, late.stacks[to].size, crane, lifts - 1)
+      puzzle.solvable_with_more(early, crane, lifts - 1, lifts)
+    } else {
+      follows_shift(early, late, at, tier, crane, from, to)
+      puzzle.shifting_keeps_valid(early, from, to)
+      solves_without(early.shifted(from, to), next, at, tier, crane, lifts - 1)
+      puzzle.solvable_by_shifting(early, crane, from, to, lifts)
+    }
+  } else {
+    catches_up(early, late, at, tier, crane, from)
+  }
+}
+
+proof fn skips_its_shift(early: State, late: State, from: Int, to: Int) {
+  require late.has_top(from), 0 <= to < late.stacks.size, to != from
+  require is_one_ahead(early, late, from, late.stacks[from].size - 1)
+  claim is_one_ahead(early, late.shifted(from, to), to, late.stacks[to].size)
+}
+
+proof fn follows_shift(
+  early: State,
+  late: State,
+  at: Int,
+  tier: Int,
+  crane: Crane,
+  from: Int,
+  to: Int,
+) {
+  require is_one_ahead(early, late, at, tier), late.can_shift(crane, from, to)
+  require from != at or tier != late.stacks[at].size - 1
+  claim early.can_shift(crane, from, to)
+  claim is_one_ahead(early.shifted(from, to), late.shifted(from, to), at, tier)
+
+  prove early.has_top(from)
+    and early.top(from).due == late.top(from).due
+    and early.top(from).weight == late.top(from).weight
+
+  beneath = late.stacks[to].map(slot => slot.weight)
+  if to == at {
+    prove early.stacks[to].map(slot => slot.weight) == beneath.without(tier)
+    crane.allows_with_less(late.top(from).weight, from, to, beneath, tier)
+  } else {
+    prove early.stacks[to].map(slot => slot.weight) == beneath
+  }
+}
+
+proof fn catches_up(early: State, late: State, at: Int, tier: Int, crane: Crane, from: Int) {
+  require early.is_valid(), late.is_valid(), is_one_ahead(early, late, at, tier)
+  require late.can_load(crane, from)
+  claim early == late.loaded(from)
+
+  prove from == at and tier == late.stacks[at].size - 1
+
+  next = late.loaded(from)
+  puzzle.loading_keeps_valid(late, from)
+  prove every other in 0..early.stacks.size { early.stacks[other] == next.stacks[other] } by {
+    alike_is_equal(early.stacks[other], next.stacks[other])
+  }
+}
