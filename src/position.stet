@@ -1,5 +1,5 @@
 // The bay as the searches see it, part of the way through a plan.
-part proofs/loading
+part proofs/key, proofs/loading
 
 import leb128
 import ./bay { Bay, Container }
@@ -162,7 +162,7 @@ fn Position.load_truck(edit self, crane: Crane) -> Move? {
     @state() == before and before.loads_no_truck(crane)
   }
 
-  claim is_as_good(@state(), before, crane)
+  claim is_as_good(@state(), before, crane) and stays_in_bay(@state(), before)
 
   if @is_done() { return none }
   from = try @stacks.find_where(stack => stack.last()?.due == @served)
@@ -171,6 +171,7 @@ fn Position.load_truck(edit self, crane: Crane) -> Move? {
 
   proof puzzle.loading_keeps_valid(@state(), from)
   proof loading_is_free(@state(), crane, from)
+  proof loading_stays(@state(), crane, from)
   _ = @stacks[from].pop()
   @served += 1
   move
@@ -187,9 +188,11 @@ pub spec fn is_as_good(state: State, other: State, crane: Crane) -> Bool {
 // one because a container has gone (see Check, in yard/crane.go).
 pub fn Position.load_trucks(edit self, crane: Crane, on_move: fn(Move)) {
   claim is_as_good(@state(), (old self).state(), crane) and @state().loads_no_truck(crane)
+  claim stays_in_bay(@state(), (old self).state())
 
   while @load_truck(crane) is some(move) {
     invariant is_as_good(@state(), (old self).state(), crane)
+    invariant stays_in_bay(@state(), (old self).state())
 
     on_move(move)
   }
@@ -198,10 +201,11 @@ pub fn Position.load_trucks(edit self, crane: Crane, on_move: fn(Move)) {
 // Where the searches start: the bay once the trucks that need no digging have gone.
 pub fn Position.ready(bay: Bay) -> Position {
   claim solutions.speaks_for(result.state(), bay)
-  claim result.state().loads_no_truck(bay.crane)
+  claim result.state().loads_no_truck(bay.crane) and belongs_to(result.state(), bay)
 
   var start = Position.new(bay)
   spec before = start.state()
+  proof start_belongs(before, bay)
   start.load_trucks(bay.crane, _ => {})
   proof solutions.start_speaks_for(bay, before, start.state())
   start
@@ -211,10 +215,11 @@ pub fn Position.ready(bay: Bay) -> Position {
 pub fn Position.after(self, crane: Crane, shift: Shift) -> Position {
   claim @state().has_top(shift.from) and shift.to < @stacks.size
   claim is_as_good(result.state(), @state().shifted(shift.from, shift.to), crane)
-  claim result.state().loads_no_truck(crane)
+  claim result.state().loads_no_truck(crane) and stays_in_bay(result.state(), @state())
 
   var next = copy self
   next.shift(shift)
+  proof shifting_stays(@state(), shift.from, shift.to)
   next.load_trucks(crane, _ => {})
   next
 }
@@ -222,10 +227,17 @@ pub fn Position.after(self, crane: Crane, shift: Shift) -> Position {
 // Two positions of a bay have the same key only if the same moves solve both. So it can't be a
 // hash, but containers that stay and weigh the same needn't be told apart.
 pub fn Position.key(self) -> List<u8> {
+  claim result == key_of(@state())
+
   var key = List<u8>()
-  for stack in @stacks {
+  for at, stack in @stacks {
+    invariant key == stacks_key(@stacks[..at], @trucks)
+
     leb128.put(edit key, u64(stack.size))
-    for slot in stack {
+    spec before = key
+    for tier, slot in stack {
+      invariant key == before + slots_key(stack[..tier], @trucks)
+
       leb128.put(edit key, u64(slot.due))
       if slot.due == @trucks { leb128.put(edit key, u64(slot.weight)) }
     }

@@ -1,0 +1,189 @@
+// Why two positions of a bay that have the same key are the same position.
+part of position
+
+spec fn slot_key(slot: Slot, trucks: Int) -> List<u8> {
+  leb128.encoding(slot.due) + if slot.due == trucks { leb128.encoding(slot.weight) } else { [] }
+}
+
+spec fn slots_key(stack: [Slot], trucks: Int) -> List<u8> {
+  stack.flat_map(slot => slot_key(slot, trucks))
+}
+
+spec fn stack_key(stack: [Slot], trucks: Int) -> List<u8> {
+  leb128.encoding(stack.size) + slots_key(stack, trucks)
+}
+
+spec fn stacks_key(stacks: [List<Slot>], trucks: Int) -> List<u8> {
+  stacks.flat_map(stack => stack_key(stack, trucks))
+}
+
+pub spec fn key_of(state: State) -> List<u8> {
+  opaque
+  stacks_key(state.stacks, state.trucks)
+}
+
+// If a truck wants it, it weighs what the bay says that that truck's container does.
+spec fn is_from(slot: Slot, bay: Bay) -> Bool {
+  slot.due == bay.pickups.size or weighs(bay, slot.due, slot.weight)
+}
+
+spec fn weighs(bay: Bay, due: Int, weight: Int) -> Bool {
+  opaque
+  0 <= due < bay.pickups.size and any at in 0..bay.stacks.size, tier in 0..bay.stacks[at].size {
+    bay.stacks[at][tier].name == bay.pickups[due] and bay.stacks[at][tier].weight == weight
+  }
+}
+
+spec fn are_from(stacks: [List<Slot>], bay: Bay) -> Bool {
+  every stack in stacks, slot in stack { is_from(slot, bay) }
+}
+
+// What a key leaves out, since it's the same for all of a bay's positions.
+pub spec fn belongs_to(state: State, bay: Bay) -> Bool {
+  opaque
+  state.is_valid()
+    and state.trucks == bay.pickups.size
+    and state.stacks.size == bay.stacks.size
+    and state.containers() == bay.stacks.sum(stack => stack.size)
+    and are_from(state.stacks, bay)
+}
+
+pub spec fn stays_in_bay(state: State, earlier: State) -> Bool {
+  every bay: Bay {
+    if belongs_to(earlier, bay) { belongs_to(state, bay) }
+  }
+}
+
+proof fn start_belongs(start: State, bay: Bay) {
+  require is_start(start, bay)
+  claim belongs_to(start, bay)
+
+  start_has_every_container(start, bay)
+  prove every at in 0..start.stacks.size, tier in 0..start.stacks[at].size {
+    is_from(start.stacks[at][tier], bay)
+  } by {
+    slot = start.stacks[at][tier]
+    prove slot.stands_for(bay.stacks[at][tier], bay.pickups)
+    unfold weighs(bay, slot.due, slot.weight)
+  }
+
+  unfold belongs_to(start, bay)
+}
+
+proof fn shifting_stays(state: State, from: Int, to: Int) {
+  require state.is_valid(), state.has_top(from), 0 <= to < state.stacks.size
+  claim stays_in_bay(state.shifted(from, to), state)
+
+  puzzle.shifting_keeps_valid(state, from, to)
+  prove every bay: Bay {
+    if belongs_to(state, bay) { belongs_to(state.shifted(from, to), bay) }
+  } by {
+    unfold belongs_to(state, bay)
+    unfold belongs_to(state.shifted(from, to), bay)
+  }
+}
+
+proof fn loading_stays(state: State, crane: Crane, from: Int) {
+  require state.is_valid(), state.can_load(crane, from)
+  claim stays_in_bay(state.loaded(from), state)
+
+  puzzle.loading_keeps_valid(state, from)
+  prove every bay: Bay {
+    if belongs_to(state, bay) { belongs_to(state.loaded(from), bay) }
+  } by {
+    unfold belongs_to(state, bay)
+    unfold belongs_to(state.loaded(from), bay)
+  }
+}
+
+pub proof fn same_key_is_same_state(one: State, other: State, bay: Bay) {
+  require belongs_to(one, bay), belongs_to(other, bay), key_of(one) == key_of(other)
+  claim one == other
+
+  unfold belongs_to(one, bay)
+  unfold belongs_to(other, bay)
+  unfold key_of(one)
+  unfold key_of(other)
+  same_stacks(one.stacks, other.stacks, bay)
+}
+
+proof fn same_stacks(one: [List<Slot>], other: [List<Slot>], bay: Bay) {
+  spec trucks = bay.pickups.size
+
+  require one.size == other.size, stacks_key(one, trucks) == stacks_key(other, trucks)
+  require are_from(one, bay), every stack in one { puzzle.is_stacked(stack) }
+  require are_from(other, bay), every stack in other { puzzle.is_stacked(stack) }
+
+  claim one == other
+
+  if one.size == 0 { return }
+  rest = stacks_key(one[1..], trucks)
+  other_rest = stacks_key(other[1..], trucks)
+  prove stacks_key(one, trucks) == stack_key(one[0], trucks) + rest
+  prove stacks_key(other, trucks) == stack_key(other[0], trucks) + other_rest
+  same_number(
+    one[0].size,
+    slots_key(one[0], trucks) + rest,
+    other[0].size,
+    slots_key(other[0], trucks) + other_rest,
+  )
+  same_slots(one[0], rest, other[0], other_rest, bay)
+  alike_is_equal(one[0], other[0])
+  same_stacks(one[1..], other[1..], bay)
+}
+
+proof fn same_slots(one: [Slot], rest: [u8], other: [Slot], other_rest: [u8], bay: Bay) {
+  spec trucks = bay.pickups.size
+
+  require one.size == other.size,
+    slots_key(one, trucks) + rest == slots_key(other, trucks) + other_rest
+  require every slot in one { is_from(slot, bay) }, every slot in other { is_from(slot, bay) }
+
+  claim is_alike(one, other) and rest == other_rest
+
+  if one.size == 0 { return }
+  prove slots_key(one, trucks) == slot_key(one[0], trucks) + slots_key(one[1..], trucks)
+  prove slots_key(other, trucks) == slot_key(other[0], trucks) + slots_key(other[1..], trucks)
+  same_slot(
+    one[0],
+    slots_key(one[1..], trucks) + rest,
+    other[0],
+    slots_key(other[1..], trucks) + other_rest,
+    bay,
+  )
+  same_slots(one[1..], rest, other[1..], other_rest, bay)
+}
+
+proof fn same_slot(one: Slot, rest: [u8], other: Slot, other_rest: [u8], bay: Bay) {
+  spec trucks = bay.pickups.size
+
+  require slot_key(one, trucks) + rest == slot_key(other, trucks) + other_rest
+  require is_from(one, bay), is_from(other, bay)
+
+  claim one.due == other.due and one.weight == other.weight and rest == other_rest
+
+  tail = if one.due == trucks { leb128.encoding(one.weight) + rest } else { rest }
+  other_tail = if other.due == trucks {
+    leb128.encoding(other.weight) + other_rest
+  } else {
+    other_rest
+  }
+
+  same_number(one.due, tail, other.due, other_tail)
+  if one.due == trucks {
+    same_number(one.weight, rest, other.weight, other_rest)
+  } else {
+    unfold weighs(bay, one.due, one.weight)
+    unfold weighs(bay, other.due, other.weight)
+  }
+}
+
+proof fn same_number(one: Int, rest: [u8], other: Int, other_rest: [u8]) {
+  require one >= 0, other >= 0, leb128.encoding(one) + rest == leb128.encoding(other) + other_rest
+  claim one == other and rest == other_rest
+
+  prove leb128.encoding(one)[0] == (leb128.encoding(one) + rest)[0] == leb128.encoding(other)[0]
+  prove (leb128.encoding(one) + rest)[1..] == (leb128.encoding(other) + other_rest)[1..]
+
+  if one >= 128 and other >= 128 { same_number(one / 128, rest, other / 128, other_rest) }
+}
