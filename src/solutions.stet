@@ -6,14 +6,13 @@ import ./position { is_start, stand_for }
 import ./puzzle { State }
 
 // No list holds this many moves, so a puzzle that it doesn't solve has no plan at all.
-pub const endless = 1 << 56
+pub const endless = Int.max_value()
 
 // What can't be done from this state can't be done in the bay.
 pub spec fn speaks_for(state: State, bay: Bay) -> Bool {
-  (state.is_solvable(bay.crane, endless) or plan.has_no_plan(bay))
-    and every lifts in 0..=Int.max_value() {
-      state.is_solvable(bay.crane, lifts - 1) or plan.needs_at_least(bay, lifts)
-    }
+  (state.is_solvable(bay.crane, endless) or plan.has_no_plan(bay)) and every lifts: Int {
+    state.is_solvable(bay.crane, lifts - 1) or plan.needs_at_least(bay, lifts)
+  }
 }
 
 pub proof fn start_speaks_for(bay: Bay, start: State, ready: State) {
@@ -21,7 +20,7 @@ pub proof fn start_speaks_for(bay: Bay, start: State, ready: State) {
   claim speaks_for(ready, bay)
 
   if not start.is_solvable(bay.crane, endless) { rules_out_the_bay(bay, start) }
-  prove every lifts in 0..=Int.max_value() {
+  prove every lifts: Int {
     ready.is_solvable(bay.crane, lifts - 1) or plan.needs_at_least(bay, lifts)
   } by {
     bounds_the_bay(bay, start, lifts)
