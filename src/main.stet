@@ -6,6 +6,7 @@ import io
 import system
 import ./bay { Bay }
 import ./obstacle { Obstacle }
+import ./plan { extra_lifts_in, has_no_plan }
 import ./planner { Outcome }
 import ./sheet
 
@@ -38,7 +39,24 @@ fn why_impossible(cause: Obstacle?) -> Text {
   }
 }
 
+spec fn counted(words: [u8], lifts: Int) -> [u8] {
+  words + decimal_with_commas(lifts) + " extra lift"
+}
+
 fn verdict(outcome: Outcome) -> Text {
+  claim result.starts_with("Shortest plan") == (outcome is :shortest(_))
+  claim result.starts_with("Impossible") == (outcome is :impossible(_))
+
+  // Each figure is printed after the words that it belongs to.
+  claim match outcome {
+    :shortest(plan) => result.starts_with(counted("Shortest plan: ", extra_lifts_in(plan.moves)))
+    :unproved(plan, at_least) => result.starts_with(
+      counted("Best plan found in time: ", extra_lifts_in(plan.moves))
+    ) and result.contains("none has fewer than " + decimal_with_commas(at_least) + ".")
+    :impossible(_) => true
+    :undecided(at_least) => result.contains(counted("It would need at least ", at_least))
+  }
+
   match outcome {
     :shortest(plan) => "Shortest plan: {extra_lifts(plan.extra_lifts())}. No plan has fewer."
     :unproved(plan, at_least) => "Best plan found in time: {extra_lifts(plan.extra_lifts())}.\n"
@@ -50,6 +68,10 @@ fn verdict(outcome: Outcome) -> Text {
 }
 
 fn print_outcome(outcome: Outcome) {
+  claim before sheet.write(written, _) {
+    outcome is :shortest(plan) | :unproved(plan, _) and plan == written
+  }
+
   io.with_stdout(add => {
     add("{verdict(outcome)}\n")
     if outcome is :shortest(plan) | :unproved(plan, _) {
@@ -70,6 +92,14 @@ fn report_error(code: u8, message: Str) -> u8 {
 }
 
 fn main() -> u8 {
+  // The verdict that's printed is true of the bay that was read.
+  claim before verdict(outcome) {
+    last read_bay returned problem and outcome.is_true_of(problem)
+  }
+
+  // So is the exit code for an impossible bay.
+  claim if result == 1 { last read_bay returned problem and has_no_plan(problem) }
+
   options = cli.read<Options>("crane-moves") catch e { return cli.report(e) }
   problem = read_bay(options.file) catch e {
     return report_error(bad_input, match e {

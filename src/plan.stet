@@ -164,7 +164,7 @@ pub fn Plan.extra_lifts(self) -> Int {
   @moves.count(move => move.to is not none)
 }
 
-proof fn each_truck_takes_a_lift(bay: Bay, moves: [Move]) {
+pub proof fn each_truck_takes_a_lift(bay: Bay, moves: [Move]) {
   require every at, move in moves { is_possible(stacks_after(bay.stacks, moves[..at]), move) }
   claim loaded(bay.stacks, moves).size + extra_lifts_in(moves) == moves.size
 }

@@ -4,7 +4,7 @@ import ./bay { Bay }
 import ./beam { Beam }
 import ./deepening { Deepening }
 import ./obstacle { Obstacle }
-import ./plan { Plan }
+import ./plan { Plan, extra_lifts_in, has_no_plan, needs_at_least }
 import ./position { Shift }
 
 // The beams of each pair of turns are twice as wide as the last. After these turns, wider ones
@@ -12,12 +12,24 @@ import ./position { Shift }
 const beam_turns = 26
 const min_steps_per_turn = 1000
 
-// Any plan has `at_least` extra lifts. The last two cases mean that time ran out.
+// The last two cases mean that time ran out.
 pub type Outcome =
   | shortest(Plan)
   | impossible(Obstacle?)  // With no obstacle, the search has tried every position.
   | unproved(Plan, at_least: Int)
   | undecided(at_least: Int)
+
+// What each outcome says about a bay. A Plan's own claim says that it's legal and serves each
+// truck.
+pub spec fn Outcome.is_true_of(self, bay: Bay) -> Bool {
+  match self {
+    :shortest(best) => best.bay == bay and needs_at_least(bay, extra_lifts_in(best.moves))
+    :impossible(_) => has_no_plan(bay)
+    :unproved(best, at_least) =>
+      best.bay == bay and needs_at_least(bay, at_least) and at_least < extra_lifts_in(best.moves)
+    :undecided(at_least) => needs_at_least(bay, at_least)
+  }
+}
 
 type OutOfTime {}
 
@@ -51,6 +63,9 @@ fn judge(take best: Plan?, at_least: Int) -> Outcome {
 // Turns are measured in steps and not in time, so a search that finishes always gives the same
 // plan.
 pub fn solve(bay: Bay, is_time_up: fn() -> Bool) -> Outcome {
+  // Whenever the clock stops it, what it says is true of this bay.
+  claim result.is_true_of(bay)
+
   // A plan is for the bay that was asked about, so Plan's claims are about that bay.
   claim if result is :shortest(plan) | :unproved(plan, _) { plan.bay == bay }
 
@@ -72,6 +87,8 @@ pub fn solve(bay: Bay, is_time_up: fn() -> Bool) -> Outcome {
 
   var search = Deepening.new(bay), best: Plan? = none, turn = 0
   loop {
+    invariant search.bay() == bay
+
     var steps = min_steps_per_turn
     if beam_for(turn, bay, best) is some(beam) {
       found = beam.search(bay, () => {
@@ -97,5 +114,21 @@ pub fn solve(bay: Bay, is_time_up: fn() -> Bool) -> Outcome {
     }
 
     turn += 1
+  }
+}
+
+// No plan that a driver could find beats one that's called shortest, or a figure for "at least".
+// Nor is there any plan for a bay that's called impossible.
+pub proof fn no_plan_refutes(outcome: Outcome, rival: Plan) {
+  require outcome.is_true_of(rival.bay)
+  claim match outcome {
+    :shortest(best) => best.moves.size <= rival.moves.size
+    :impossible(_) => false
+    :unproved(_, at_least) | :undecided(at_least) => at_least <= rival.extra_lifts()
+  }
+
+  if outcome is :shortest(best) {
+    plan.each_truck_takes_a_lift(best.bay, best.moves)
+    plan.each_truck_takes_a_lift(rival.bay, rival.moves)
   }
 }
