@@ -1,3 +1,5 @@
+import random
+
 fn sheet_for(text: Str, moves: [Move]) -> Text {
   var sheet = ""
   write(Plan.replay(bay.parse(text), moves), piece => sheet.add(piece))
@@ -51,4 +53,92 @@ test "two-digit tiers and stacks keep their columns" {
   expect lines[3] == "  10 |  .    .    .    .    .    .    .    .    .   [9 ]"
   expect lines[12] == "   1 |  .    .    .    .    .    .    .    .    .   [0 ]"
   expect lines[14] == "        1    2    3    4    5    6    7    8    9    10"
+}
+
+// Most of these look like parts of a drawing.
+const odd_names: List<Text> = [
+  "[", "]", ">", "<", "(", ")", ".", "|", "+-", "1", "[A]", ">A<", "A", "MSCU1234565",
+]
+
+// Any legal lifts make a plan, so these wander about before they dig. They can stack to any height.
+fn wandering_plan(seed: Int) -> Plan {
+  var rng = random.new(seed), names = copy odd_names, moves = List<Move>()
+  var stacks = List.filled(rng.between(2, 11), List<Text>())
+  for name in names { stacks[rng.below(min(stacks.size, 4))].push(name) }
+  rng.shuffle(edit names)
+  names.truncate(rng.between(0, names.size))
+  lines = stacks.map(stack => "stack {stack.map(name => "{name}:1").join(" ")}").join("\n")
+
+  for name in names {
+    loop {
+      due_at = stacks.find_where(stack => stack.has(name)) else panic("it's in the bay")
+      from = if rng.chance(0.3) { rng.below(stacks.size) } else { due_at }
+      lifted = stacks[from].pop() else continue
+      to = (from + rng.between(1, stacks.size - 1)) % stacks.size
+      moves.push(Move { from, to: if lifted == name { none } else { to } })
+      if lifted == name { break }
+      stacks[to].push(lifted)
+    }
+  }
+
+  Plan.replay(bay.parse("height 99\n{lines}\npickup {names.join(" ")}"), moves)
+}
+
+// Reads a drawing as a driver would, by its columns. Each stack is its marks from the ground up,
+// without their padding, as far as the first empty place.
+fn read_drawing(lines: [Str], width: Size) -> List<List<Text>> {
+  ground = lines[lines.size - 2]
+  left = (ground.find('+') else panic("a drawing has a ground line")) + 1
+  column = (ground.size - left) / width
+  rows = lines[..lines.size - 2].reversed()
+  for tier, row in rows { expect row[..left].trim() == "{tier + 1} |" }
+
+  List.filled_by(width, at => {
+    start = left + at * column
+    expect lines[lines.size - 1].pad_end(ground.size)[start..start + column].trim() == "{at + 1}"
+    var marks = rows.map(row => row.pad_end(ground.size)[start..start + column].replace(" ", ""))
+    while marks.last() == "." { _ = marks.pop() }
+    marks
+  })
+}
+
+test "any plan's drawings read back as the bay after each lift" (seed: Int) {
+  wandering = wandering_plan(seed)
+  pickups = wandering.bay.pickups
+  var sheet = "", trucks = 0
+  write(wandering, piece => sheet.add(piece))
+  parts = sheet.split_text("\n\n").list()[1..].map(part => part.lines())
+  expect parts.size == wandering.moves.size + 1
+
+  var stacks = wandering.bay.stacks.map(stack => stack.map(container => container.name))
+  for lifts, part in parts {
+    var heading = "Starting bay", landed_on: Size? = none
+    move = wandering.moves.get(lifts - 1)
+    if move is some(Move { from, to }) {
+      name = stacks[from].pop() else panic("the plan replays")
+      if to is some(at) { stacks[at].push(name) } else { trucks += 1 }
+      what = "{name} (1 t) from stack {from + 1}"
+      words = if to is some(at) {
+        "move {what} to stack {at + 1}"
+      } else {
+        "load {what} onto truck {trucks}"
+      }
+
+      heading = "Lift {lifts} of {wandering.moves.size}: {words}"
+      landed_on = to
+    }
+
+    expect part[0] == heading
+    for at, marks in read_drawing(part[1..], stacks.size) {
+      var expected = List<Text>()
+      for tier, name in stacks[at] {
+        label = if pickups.find(name) is some(due) { "{name}#{due + 1}" } else { "{name}" }
+        has_landed = landed_on == at and tier == stacks[at].size - 1
+        expected.push(if has_landed { ">{label}<" } else { "[{label}]" })
+      }
+
+      if move?.from == at { expected.push("()") }
+      expect marks == expected
+    }
+  }
 }
