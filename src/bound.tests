@@ -1,4 +1,5 @@
-import ./bay
+import random
+import ./bay { Bay }
 import ./made_up
 
 fn bound_for(text: Str) -> Int { lifts_needed(Position.new(bay.parse("height 9\n{text}"))) }
@@ -21,6 +22,37 @@ test "the bound is never above the old planner's count" (seed: Int) {
   small = made_up.small_bay(seed)
   fewest = made_up.old_fewest(small) else return
   expect lifts_needed(Position.new(small)) <= fewest
+}
+
+// A bay that starts where this position is. Its only limit is height, so its plans are the shortest
+// that the bound has to stay below.
+fn bay_at(position: Position, crane: Crane) -> Bay {
+  var text = "height {crane.height}"
+  for at, stack in position.stacks {
+    text.add("\nstack")
+    for tier, slot in stack {
+      name = if slot.due < position.trucks { "C{slot.due}" } else { "S{at}-{tier}" }
+      text.add(" {name}:1")
+    }
+  }
+
+  for due in position.served..position.trucks { text.add("\npickup C{due}") }
+  bay.parse(text)
+}
+
+test "the bound is never above it part of the way through a plan either" (seed: Int) {
+  small = made_up.sized_bay(seed, 3, 4, 7, trucks: each(4, 7))
+  var rng = random.new(seed), position = Position.new(small)
+  for _ in 0..rng.between(1, 12) {
+    shift = Shift { from: rng.below(3), to: rng.below(3) }
+    if shift.from == shift.to or position.stacks[shift.from].is_empty() { continue }
+    if position.is_allowed(small.crane, shift.as_move()) {
+      position = position.after(small.crane, shift)
+    }
+  }
+
+  fewest = made_up.old_fewest(bay_at(position, small.crane)) else panic("there's room to dig")
+  expect lifts_needed(position) <= fewest
 }
 
 test "the quick bound counts the blockers that a shift leaves" (seed: Int) {

@@ -50,6 +50,48 @@ test "it finds as short a plan when its memory runs out" (seed: Int) {
   expect fewest(small, memory: each(0, 500)) == expected
 }
 
+// Searches for a while, since with too little memory it may never end. Whatever it says has to
+// agree with `expected`. Returns whether it finished after its memory had run out.
+fn finishes_without_memory(problem: Bay, memory: Int, expected: Int?) -> Bool {
+  var search = Deepening.new(problem, memory)
+  for _ in 0..3000 {
+    if expected is some(lifts) { expect search.lower_bound() <= lifts }
+    match search.step() else continue {
+      :shortest(shifts) =>
+        expect Plan.replay(problem, position.moves_for(problem, shifts)).extra_lifts() == expected
+      :no_plan => expect expected is none
+    }
+
+    return search.memory_left <= 0
+  }
+
+  false
+}
+
+test "whenever its memory runs out, what it says is true" (seed: Int) {
+  small = made_up.small_bay(seed)
+  expected = made_up.old_fewest(small)
+  for memory in [0, 1, 500, 2000] { _ = finishes_without_memory(small, memory, expected) }
+}
+
+test "it still decides bays of both kinds after its memory runs out" {
+  var solved = 0, impossible = 0
+  for seed in 0..100 {
+    small = made_up.small_bay(seed)
+    expected = made_up.old_fewest(small)
+    if not finishes_without_memory(small, 300, expected) { continue }
+    if expected is none { impossible += 1 } else { solved += 1 }
+  }
+
+  expect solved >= 10 and impossible >= 1
+}
+
+test "a little memory gives the same count as plenty, on bays of real size" {
+  limits = each("reach 2", "margin 10", "reach 3\nmargin 10")
+  large = made_up.sized_bay(each(0..4), 6, 5, 20, limits, trucks: 6)
+  expect fewest(large, memory: 1000) == fewest(large)
+}
+
 // Whether the trucks can be served within this many extra lifts, by a plain search for a crane
 // whose only limit is height. Each container is its truck's number. It prunes only by blockers.
 fn can_serve(take stacks: List<List<Int>>, height: Int, truck: Int, lifts: Int) -> Bool {

@@ -26,10 +26,17 @@ fn bay_of(
   bay.parse("height {height}\n{limits}\n{lines}\npickup {names[..trucks].join(" ")}")
 }
 
-// A bay in which every container is wanted.
-pub fn sized_bay(seed: Int, width: Size, height: Size, count: Size, limits: Str = "") -> Bay {
+// Every container is wanted, unless there are fewer trucks.
+pub fn sized_bay(
+  seed: Int,
+  width: Size,
+  height: Size,
+  count: Size,
+  limits: Str = "",
+  trucks: Size? = none,
+) -> Bay {
   var rng = random.new(seed)
-  bay_of(edit rng, limits, width, height, count, count)
+  bay_of(edit rng, limits, width, height, count, trucks else count)
 }
 
 // A bay that's small enough for the old planner, with any mix of the crane's limits.
