@@ -87,7 +87,8 @@ pub fn solve(bay: Bay, is_time_up: fn() -> Bool) -> Outcome {
 
   var search = Deepening.new(bay), best: Plan? = none, turn = 0
   loop {
-    invariant search.bay() == bay
+    // Both searches' results are for this bay.
+    invariant search.bay() == bay and if best is some(plan) { plan.bay == bay }
 
     var steps = min_steps_per_turn
     if beam_for(turn, bay, best) is some(beam) {
@@ -103,6 +104,9 @@ pub fn solve(bay: Bay, is_time_up: fn() -> Bool) -> Outcome {
 
     best_lifts = best?.extra_lifts()
     for _ in 0..steps {
+      // Saying this again keeps the proof short.
+      invariant search.bay() == bay
+
       if best_lifts == search.lower_bound() or is_time_up() {
         return judge(best, search.lower_bound())
       }
