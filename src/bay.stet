@@ -73,8 +73,6 @@ fn Draft.set_limit(edit self, name: Str, value: Int?, expected: Str, line: Int) 
 fn Draft.add_stack(edit self, words: [Str], line: Int) {
   var stack = List<Container>()
   for word in words {
-    invariant @stacks == old @stacks
-    invariant every earlier in @stacks, container in earlier { @names.has(container.name) }
     invariant every container in stack { @names.has(container.name) }
     invariant has_unique_names(@stacks + [stack])
 

@@ -62,8 +62,6 @@ fn blocked_layers(position: Position) -> Int {
   spec var found: List<List<Int>> = []
   loop {
     invariant found.size == layers and are_blocked(state, found)
-    invariant heights.size == position.stacks.size
-    invariant every at, height in heights { 0 <= height <= position.stacks[at].size }
     invariant every layer in found { is_below(heights, layer) }
 
     var first_due = position.trucks, last_due = 0
@@ -89,14 +87,9 @@ fn blocked_layers(position: Position) -> Int {
     spec layer = heights
     var is_blocked = true
     for at, stack in position.stacks {
-      invariant heights.size == layer.size
       invariant every other in 0..layer.size {
         heights[other] == layer[other]
           or (other < at and not is_blocked and heights[other] == layer[other] - 1)
-      }
-
-      invariant every seen in 0..at {
-        if is_blocked { fits_layer(slot_at(state, layer, seen), first_due, last_due) }
       }
 
       slot = stack[heights[at] - 1]

@@ -39,7 +39,8 @@ pub type Deepening {
   // No solution has fewer extra lifts than the limit.
   claim not @goal.start.is_solvable(@crane, @limit - 1)
 
-  // Each position on the path or in memory can be reached in the lifts that it's noted with.
+  // Each position on the path or in memory is this bay's, and isn't noted with so few lifts that a
+  // solution through it would beat the shortest.
   claim every lifts, frame in @frames {
     @goal.has_reached(frame.position.state(), lifts)
       and frame.position.state().loads_no_truck(@crane)
@@ -66,7 +67,6 @@ pub fn Deepening.new(bay: Bay, memory: Int = default_memory) -> Deepening {
 
   start = Position.ready(bay)
   spec goal = goal_for(bay, start.state())
-  proof puzzle.solvable_if_done(goal.start, bay.crane, -1)
   proof has_a_promising_shift(goal, goal.start, 0)
   Deepening {
     limit: bound.lifts_needed(start),
@@ -77,7 +77,7 @@ pub fn Deepening.new(bay: Bay, memory: Int = default_memory) -> Deepening {
   }
 }
 
-// It's from the first bound and the passes that have ended.
+// No plan has fewer extra lifts than this, by the first bound and the passes that have ended.
 pub fn Deepening.lower_bound(self) -> Int {
   claim plan.needs_at_least(@bay(), result)
 
@@ -136,14 +136,8 @@ fn Deepening.next_shift(edit self) -> Shift? {
   spare = @limit - @frames.size
   edit frame = @frames[@path.size]
   width = frame.position.stacks.size
-  spec first = frame.next
   spec state = frame.position.state()
   while frame.next < width * width {
-    invariant if (not @was_cut or @goal.fewest <= @limit)
-        and @goal.has_untried(state, first, @path.size) {
-      @goal.has_untried(state, frame.next, @path.size)
-    }
-
     shift = Shift { from: frame.next / width, to: frame.next % width }
     proof tries_next(@goal, state, frame.next, @path.size)
     if shift.from != shift.to and not frame.position.stacks[shift.from].is_empty() {
@@ -156,7 +150,6 @@ fn Deepening.next_shift(edit self) -> Shift? {
     frame.next += 1
   }
 
-  proof tries_next(@goal, state, frame.next, @path.size)
   none
 }
 
@@ -179,7 +172,6 @@ fn Deepening.try_shift(edit self, shift: Shift) {
   next = frame.position.after(@crane, shift)
   key = next.key()
   proof shift_is_no_shortcut(@goal, state, shift.from, shift.to, lifts - 1)
-  prove @goal.has_reached(next.state(), lifts)
   prove @goal.is_promising(next.state(), lifts)
     == @goal.is_promising_shift(state, shift.from, shift.to, lifts - 1)
 

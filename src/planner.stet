@@ -131,8 +131,5 @@ pub proof fn no_plan_refutes(outcome: Outcome, rival: Plan) {
     :unproved(_, at_least) | :undecided(at_least) => at_least <= rival.extra_lifts()
   }
 
-  if outcome is :shortest(best) {
-    plan.each_truck_takes_a_lift(best.bay, best.moves)
-    plan.each_truck_takes_a_lift(rival.bay, rival.moves)
-  }
+  if outcome is :shortest(best) { plan.each_truck_takes_a_lift(rival.bay, rival.moves) }
 }

@@ -43,6 +43,7 @@ pub spec fn stand_for(slots: [List<Slot>], stacks: [List<Container>], pickups: [
     }
 }
 
+// The state is this bay before any lift.
 pub spec fn is_start(state: State, bay: Bay) -> Bool {
   state.is_valid()
     and state.served == 0
@@ -73,7 +74,6 @@ pub fn Position.new(bay: Bay) -> Position {
 
   for at, containers in bay.stacks {
     invariant stand_for(stacks, bay.stacks[..at], bay.pickups)
-    invariant every stack in stacks { puzzle.is_stacked(stack) }
 
     var stack = List<Slot>()
     for tier, container in containers {
@@ -101,15 +101,6 @@ proof fn dues_are_unique(state: State, bay: Bay) {
     if state.stacks[at][tier].due < state.trucks {
       bay.pickups[state.stacks[at][tier].due] == bay.stacks[at][tier].name
     }
-  }
-}
-
-pub proof fn start_has_every_container(start: State, bay: Bay) {
-  require is_start(start, bay)
-  claim start.containers() == bay.stacks.sum(stack => stack.size)
-
-  prove every at in 0..=bay.stacks.size {
-    start.stacks[..at].sum(stack => stack.size) == bay.stacks[..at].sum(stack => stack.size)
   }
 }
 
@@ -171,7 +162,6 @@ fn Position.load_truck(edit self, crane: Crane) -> Move? {
 
   proof puzzle.loading_keeps_valid(@state(), from)
   proof loading_is_free(@state(), crane, from)
-  proof loading_stays(@state(), crane, from)
   _ = @stacks[from].pop()
   @served += 1
   move
@@ -184,18 +174,13 @@ pub spec fn is_as_good(state: State, other: State, crane: Crane) -> Bool {
   }
 }
 
-// Loads every truck that can be loaded now. Waiting would never save a lift, since Go never refuses
-// one because a container has gone (see Check, in yard/crane.go).
+// Loads every truck that can be loaded now. Waiting would never save a lift, since the rules never
+// refuse one because a container has gone (see proofs/loading.stet).
 pub fn Position.load_trucks(edit self, crane: Crane, on_move: fn(Move)) {
   claim is_as_good(@state(), (old self).state(), crane) and @state().loads_no_truck(crane)
   claim stays_in_bay(@state(), (old self).state())
 
-  while @load_truck(crane) is some(move) {
-    invariant is_as_good(@state(), (old self).state(), crane)
-    invariant stays_in_bay(@state(), (old self).state())
-
-    on_move(move)
-  }
+  while @load_truck(crane) is some(move) { on_move(move) }
 }
 
 // Where the searches start: the bay once the trucks that need no digging have gone.
@@ -230,9 +215,7 @@ pub fn Position.key(self) -> List<u8> {
   claim result == key_of(@state())
 
   var key = List<u8>()
-  for at, stack in @stacks {
-    invariant key == stacks_key(@stacks[..at], @trucks)
-
+  for stack in @stacks {
     leb128.put(edit key, u64(stack.size))
     spec before = key
     for tier, slot in stack {

@@ -111,24 +111,16 @@ pub spec fn State.first_move(self, crane: Crane, lifts: Int) -> (Int, Int?) {
 pub proof fn solvable_if_done(state: State, crane: Crane, lifts: Int) {
   claim if state.served == state.trucks { state.is_solvable(crane, lifts) == (lifts >= 0) }
   claim if lifts < 0 { not state.is_solvable(crane, lifts) }
-
-  unfold state.is_solvable(crane, lifts)
 }
 
 pub proof fn solvable_by_loading(state: State, crane: Crane, from: Int, lifts: Int) {
   require state.can_load(crane, from), state.loaded(from).is_solvable(crane, lifts)
   claim state.is_solvable(crane, lifts)
-
-  solvable_if_done(state.loaded(from), crane, lifts)
-  unfold state.is_solvable(crane, lifts)
 }
 
 pub proof fn solvable_by_shifting(state: State, crane: Crane, from: Int, to: Int, lifts: Int) {
   require state.can_shift(crane, from, to), state.shifted(from, to).is_solvable(crane, lifts - 1)
   claim state.is_solvable(crane, lifts)
-
-  solvable_if_done(state.shifted(from, to), crane, lifts - 1)
-  unfold state.is_solvable(crane, lifts)
 }
 
 pub proof fn solvable_with_more(state: State, crane: Crane, lifts: Int, more: Int) {
@@ -136,17 +128,13 @@ pub proof fn solvable_with_more(state: State, crane: Crane, lifts: Int, more: In
   decreases (max(lifts + 1, 0), max(state.trucks - state.served, 0))
   claim if state.is_solvable(crane, lifts) { state.is_solvable(crane, more) }
 
-  solvable_if_done(state, crane, lifts)
-  solvable_if_done(state, crane, more)
   if not state.is_solvable(crane, lifts) or state.served == state.trucks { return }
 
   (from, goal) = state.first_move(crane, lifts)
   if goal is some(to) {
     solvable_with_more(state.shifted(from, to), crane, lifts - 1, more - 1)
-    solvable_by_shifting(state, crane, from, to, more)
   } else {
     solvable_with_more(state.loaded(from), crane, lifts, more)
-    solvable_by_loading(state, crane, from, more)
   }
 }
 

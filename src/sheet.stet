@@ -36,7 +36,6 @@ fn tallest_stack(plan: Plan) -> Size {
   var tallest = heights.max() else 0
   for at, move in plan.moves {
     invariant heights == bay_after(plan, at).map(stack => stack.size)
-    invariant always_fits(plan, at, tallest)
 
     heights[move.from] -= 1
     to = move.to else continue

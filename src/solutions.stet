@@ -10,9 +10,9 @@ pub const endless = Int.max_value()
 
 // What can't be done from this state can't be done in the bay.
 pub spec fn speaks_for(state: State, bay: Bay) -> Bool {
-  (state.is_solvable(bay.crane, endless) or plan.has_no_plan(bay)) and every lifts: Int {
+  (every lifts: Int {
     state.is_solvable(bay.crane, lifts - 1) or plan.needs_at_least(bay, lifts)
-  }
+  }) and (state.is_solvable(bay.crane, endless) or plan.has_no_plan(bay))
 }
 
 pub proof fn start_speaks_for(bay: Bay, start: State, ready: State) {
@@ -57,25 +57,16 @@ proof fn rest_solves(bay: Bay, moves: [Move], at: Int, state: State) {
   decreases moves.size - at
   claim state.is_solvable(bay.crane, extra_lifts_in(moves[at..]))
 
-  lifts = extra_lifts_in(moves[at..])
-  puzzle.solvable_if_done(state, bay.crane, lifts)
   if at == moves.size { return }
 
   move = moves[at]
   stacks = stacks_after(bay.stacks, moves[..at])
-  prove plan.is_legal(bay.crane, stacks, move)
-  prove stacks_after(bay.stacks, moves[..at + 1]) == plan.moved(stacks, move)
-  prove lifts == extra_lifts_in(moves[at + 1..]) + Int(move.to is not none)
   follows_move(state, stacks, bay.pickups, bay.crane, move)
   if move.to is some(to) {
     rest_solves(bay, moves, at + 1, state.shifted(move.from, to))
-    puzzle.solvable_by_shifting(state, bay.crane, move.from, to, lifts)
   } else {
     plan.loaded_grows(bay.stacks, moves, at + 1)
-    prove state.served < state.trucks
-      and bay.pickups[state.served] == stacks[move.from][stacks[move.from].size - 1].name
     rest_solves(bay, moves, at + 1, state.loaded(move.from))
-    puzzle.solvable_by_loading(state, bay.crane, move.from, lifts)
   }
 }
 
@@ -94,9 +85,5 @@ proof fn follows_move(
   } else {
     crane.can_lift(state.top(move.from).weight)
       and stand_for(state.loaded(move.from).stacks, plan.moved(stacks, move), pickups)
-  }
-
-  if move.to is some(to) {
-    prove state.stacks[to].map(slot => slot.weight) == stacks[to].map(below => below.weight)
   }
 }

@@ -55,10 +55,6 @@ proof fn layer_is_blocked(state: State, layer: [Int], first_due: Int, last_due: 
   require first_due == state.trucks
     or any at in 0..layer.size { slot_at(state, layer, at).soonest == first_due }
   claim is_blocked_layer(state, layer)
-
-  prove every at in 0..layer.size { first_due < slot_at(state, layer, at).due <= state.trucks }
-
-  unfold is_blocked_layer(state, layer)
 }
 
 proof fn layers_bound(state: State, layers: [List<Int>]) {
@@ -78,7 +74,6 @@ proof fn takes_lifts(state: State, crane: Crane, layers: [List<Int>], lifts: Int
   decreases (max(lifts + 1, 0), max(state.trucks - state.served, 0))
   claim if state.is_solvable(crane, lifts) { state.blockers() + layers.size <= lifts }
 
-  puzzle.solvable_if_done(state, crane, lifts)
   if not state.is_solvable(crane, lifts) { return }
   if layers.size > 0 { layer_waits(state, layers[0], 0) }
   if state.served == state.trucks {
@@ -109,11 +104,7 @@ proof fn done_has_no_blockers(state: State) {
 
   prove every at in 0..state.stacks.size, tier in 0..state.stacks[at].size {
     state.stacks[at][tier].soonest == state.trucks
-  } by {
-    puzzle.soonest_is_least(state.stacks[at], tier)
   }
-
-  prove every stack in state.stacks { stack.count(slot => slot.soonest < slot.due) == 0 }
 }
 
 // The next truck isn't for any container in a blocked layer.
@@ -121,7 +112,6 @@ proof fn layer_waits(state: State, layer: [Int], at: Int) {
   require state.is_valid(), is_blocked_layer(state, layer), 0 <= at < layer.size
   claim state.served < slot_at(state, layer, at).due
 
-  unfold is_blocked_layer(state, layer)
   prove every other in 0..layer.size { state.served <= slot_at(state, layer, other).soonest } by {
     puzzle.soonest_is_least(state.stacks[other], layer[other] - 1)
   }
@@ -132,10 +122,8 @@ proof fn blocks_again(state: State, layer: [Int], from: Int, to: Int) {
   require 0 <= to < layer.size, to != from, layer[from] == state.stacks[from].size
   claim if state.top(from).is_blocker() { state.shifted(from, to).top(to).is_blocker() }
 
-  unfold is_blocked_layer(state, layer)
-  puzzle.soonest_is_least(state.stacks[to], state.stacks[to].size - 1)
+  // The stack that it lands on still has its part of the layer, and all that's beneath that.
   prove state.top(to).soonest <= slot_at(state, layer, to).soonest
-  prove state.top(from) == slot_at(state, layer, from)
 }
 
 // A move leaves alone the layers that are beneath the container that it lifts.
@@ -147,11 +135,4 @@ proof fn layers_stay(state: State, next: State, layers: [List<Int>], from: Int) 
   }
 
   claim are_blocked(next, layers)
-
-  prove every layer in layers { is_blocked_layer(next, layer) } by {
-    prove is_layer(next, layer)
-    prove every at in 0..layer.size { slot_at(next, layer, at) == slot_at(state, layer, at) }
-    unfold is_blocked_layer(state, layer)
-    unfold is_blocked_layer(next, layer)
-  }
 }

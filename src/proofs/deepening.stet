@@ -92,19 +92,7 @@ proof fn has_a_promising_shift(goal: Goal, state: State, lifts: Int) {
     number = from * width + to
     prove 0 <= number < width * width and number / width == from and number % width == to
     unfold goal.has_untried(state, number, lifts)
-    untried_from_earlier(goal, state, number, lifts)
   }
-}
-
-proof fn untried_from_earlier(goal: Goal, state: State, next: Int, lifts: Int) {
-  require next >= 0, goal.has_untried(state, next, lifts)
-  decreases next
-  claim goal.has_untried(state, 0, lifts)
-
-  if next == 0 { return }
-  unfold goal.has_untried(state, next, lifts)
-  unfold goal.has_untried(state, next - 1, lifts)
-  untried_from_earlier(goal, state, next - 1, lifts)
 }
 
 proof fn tries_next(goal: Goal, state: State, next: Int, lifts: Int) {
@@ -113,8 +101,6 @@ proof fn tries_next(goal: Goal, state: State, next: Int, lifts: Int) {
     == (0 <= next < width * width
       and (goal.is_promising_shift(state, next / width, next % width, lifts)
         or goal.has_untried(state, next + 1, lifts)))
-
-  unfold goal.has_untried(state, next, lifts)
 }
 
 proof fn bound_rules_out(goal: Goal, state: State, needed: Int, lifts: Int) {
@@ -129,10 +115,6 @@ proof fn bound_rules_out(goal: Goal, state: State, needed: Int, lifts: Int) {
 proof fn shift_is_no_shortcut(goal: Goal, state: State, from: Int, to: Int, lifts: Int) {
   require goal.is_no_shortcut(state, lifts), state.can_shift(goal.bay.crane, from, to)
   claim goal.is_no_shortcut(state.shifted(from, to), lifts + 1)
-
-  if goal.is_promising(state.shifted(from, to), lifts + 2) {
-    puzzle.solvable_by_shifting(state, goal.bay.crane, from, to, goal.fewest - lifts - 1)
-  }
 }
 
 // The visit is to this very state, and if it took fewer lifts, this way there isn't promising.
@@ -161,7 +143,4 @@ proof fn within_limit(goal: Goal, limit: Int) {
   }
 
   puzzle.solvable_with_more(goal.start, goal.bay.crane, limit, solutions.endless)
-  if limit < goal.fewest {
-    puzzle.solvable_with_more(goal.start, goal.bay.crane, limit, goal.fewest - 1)
-  }
 }

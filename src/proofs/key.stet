@@ -57,17 +57,6 @@ pub spec fn stays_in_bay(state: State, earlier: State) -> Bool {
 proof fn start_belongs(start: State, bay: Bay) {
   require is_start(start, bay)
   claim belongs_to(start, bay)
-
-  start_has_every_container(start, bay)
-  prove every at in 0..start.stacks.size, tier in 0..start.stacks[at].size {
-    is_from(start.stacks[at][tier], bay)
-  } by {
-    slot = start.stacks[at][tier]
-    prove slot.stands_for(bay.stacks[at][tier], bay.pickups)
-    unfold weighs(bay, slot.due, slot.weight)
-  }
-
-  unfold belongs_to(start, bay)
 }
 
 proof fn shifting_stays(state: State, from: Int, to: Int) {
@@ -77,22 +66,6 @@ proof fn shifting_stays(state: State, from: Int, to: Int) {
   puzzle.shifting_keeps_valid(state, from, to)
   prove every bay: Bay {
     if belongs_to(state, bay) { belongs_to(state.shifted(from, to), bay) }
-  } by {
-    unfold belongs_to(state, bay)
-    unfold belongs_to(state.shifted(from, to), bay)
-  }
-}
-
-proof fn loading_stays(state: State, crane: Crane, from: Int) {
-  require state.is_valid(), state.can_load(crane, from)
-  claim stays_in_bay(state.loaded(from), state)
-
-  puzzle.loading_keeps_valid(state, from)
-  prove every bay: Bay {
-    if belongs_to(state, bay) { belongs_to(state.loaded(from), bay) }
-  } by {
-    unfold belongs_to(state, bay)
-    unfold belongs_to(state.loaded(from), bay)
   }
 }
 
@@ -100,10 +73,6 @@ pub proof fn same_key_is_same_state(one: State, other: State, bay: Bay) {
   require belongs_to(one, bay), belongs_to(other, bay), key_of(one) == key_of(other)
   claim one == other
 
-  unfold belongs_to(one, bay)
-  unfold belongs_to(other, bay)
-  unfold key_of(one)
-  unfold key_of(other)
   same_stacks(one.stacks, other.stacks, bay)
 }
 
@@ -119,8 +88,6 @@ proof fn same_stacks(one: [List<Slot>], other: [List<Slot>], bay: Bay) {
   if one.size == 0 { return }
   rest = stacks_key(one[1..], trucks)
   other_rest = stacks_key(other[1..], trucks)
-  prove stacks_key(one, trucks) == stack_key(one[0], trucks) + rest
-  prove stacks_key(other, trucks) == stack_key(other[0], trucks) + other_rest
   same_number(
     one[0].size,
     slots_key(one[0], trucks) + rest,
@@ -142,8 +109,6 @@ proof fn same_slots(one: [Slot], rest: [u8], other: [Slot], other_rest: [u8], ba
   claim is_alike(one, other) and rest == other_rest
 
   if one.size == 0 { return }
-  prove slots_key(one, trucks) == slot_key(one[0], trucks) + slots_key(one[1..], trucks)
-  prove slots_key(other, trucks) == slot_key(other[0], trucks) + slots_key(other[1..], trucks)
   same_slot(
     one[0],
     slots_key(one[1..], trucks) + rest,
@@ -170,20 +135,12 @@ proof fn same_slot(one: Slot, rest: [u8], other: Slot, other_rest: [u8], bay: Ba
   }
 
   same_number(one.due, tail, other.due, other_tail)
-  if one.due == trucks {
-    same_number(one.weight, rest, other.weight, other_rest)
-  } else {
-    unfold weighs(bay, one.due, one.weight)
-    unfold weighs(bay, other.due, other.weight)
-  }
+  if one.due == trucks { same_number(one.weight, rest, other.weight, other_rest) }
 }
 
 proof fn same_number(one: Int, rest: [u8], other: Int, other_rest: [u8]) {
   require one >= 0, other >= 0, leb128.encoding(one) + rest == leb128.encoding(other) + other_rest
   claim one == other and rest == other_rest
-
-  prove leb128.encoding(one)[0] == (leb128.encoding(one) + rest)[0] == leb128.encoding(other)[0]
-  prove (leb128.encoding(one) + rest)[1..] == (leb128.encoding(other) + other_rest)[1..]
 
   if one >= 128 and other >= 128 { same_number(one / 128, rest, other / 128, other_rest) }
 }

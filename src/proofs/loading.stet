@@ -6,16 +6,11 @@ proof fn loading_is_free(state: State, crane: Crane, from: Int) {
   require state.is_valid(), state.can_load(crane, from)
   claim is_as_good(state.loaded(from), state, crane)
 
-  puzzle.loading_keeps_valid(state, from)
   prove every lifts: Int {
     state.loaded(from).is_solvable(crane, lifts) == state.is_solvable(crane, lifts)
   } by {
     if state.is_solvable(crane, lifts) {
       solves_without(state.loaded(from), state, from, state.stacks[from].size - 1, crane, lifts)
-    }
-
-    if state.loaded(from).is_solvable(crane, lifts) {
-      puzzle.solvable_by_loading(state, crane, from, lifts)
     }
   }
 }
@@ -52,7 +47,6 @@ proof fn solves_without(early: State, late: State, at: Int, tier: Int, crane: Cr
   decreases max(lifts + 1, 0)
   claim early.is_solvable(crane, lifts)
 
-  puzzle.solvable_if_done(late, crane, lifts)
   (from, goal) = late.first_move(crane, lifts)
   if goal is some(to) {
     next = late.shifted(from, to)
@@ -65,7 +59,6 @@ proof fn solves_without(early: State, late: State, at: Int, tier: Int, crane: Cr
       follows_shift(early, late, at, tier, crane, from, to)
       puzzle.shifting_keeps_valid(early, from, to)
       solves_without(early.shifted(from, to), next, at, tier, crane, lifts - 1)
-      puzzle.solvable_by_shifting(early, crane, from, to, lifts)
     }
   } else {
     catches_up(early, late, at, tier, crane, from)
@@ -92,16 +85,15 @@ proof fn follows_shift(
   claim early.can_shift(crane, from, to)
   claim is_one_ahead(early.shifted(from, to), late.shifted(from, to), at, tier)
 
-  prove early.has_top(from)
-    and early.top(from).due == late.top(from).due
-    and early.top(from).weight == late.top(from).weight
-
-  beneath = late.stacks[to].map(slot => slot.weight)
+  // This is all that the argument needs of the crane's rules.
   if to == at {
-    prove early.stacks[to].map(slot => slot.weight) == beneath.without(tier)
-    crane.allows_with_less(late.top(from).weight, from, to, beneath, tier)
-  } else {
-    prove early.stacks[to].map(slot => slot.weight) == beneath
+    crane.allows_with_less(
+      late.top(from).weight,
+      from,
+      to,
+      late.stacks[to].map(slot => slot.weight),
+      tier,
+    )
   }
 }
 
@@ -110,10 +102,7 @@ proof fn catches_up(early: State, late: State, at: Int, tier: Int, crane: Crane,
   require late.can_load(crane, from)
   claim early == late.loaded(from)
 
-  prove from == at and tier == late.stacks[at].size - 1
-
   next = late.loaded(from)
-  puzzle.loading_keeps_valid(late, from)
   prove every other in 0..early.stacks.size { early.stacks[other] == next.stacks[other] } by {
     alike_is_equal(early.stacks[other], next.stacks[other])
   }

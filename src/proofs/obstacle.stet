@@ -30,7 +30,6 @@ proof fn pinned(state: State, crane: Crane, lifts: Int, at: Int, heavy: Int, wan
   decreases (max(lifts + 1, 0), max(state.trucks - state.served, 0))
   claim not state.is_solvable(crane, lifts)
 
-  puzzle.solvable_if_done(state, crane, lifts)
   if not state.is_solvable(crane, lifts) { return }
 
   (from, goal) = state.first_move(crane, lifts)
@@ -38,7 +37,6 @@ proof fn pinned(state: State, crane: Crane, lifts: Int, at: Int, heavy: Int, wan
     puzzle.shifting_keeps_valid(state, from, to)
     pinned(state.shifted(from, to), crane, lifts - 1, at, heavy, wanted)
   } else {
-    puzzle.loading_keeps_valid(state, from)
     pinned(state.loaded(from), crane, lifts, at, heavy, wanted)
   }
 }
@@ -49,7 +47,6 @@ proof fn crowded_bay(bay: Bay, start: State, at: Int, tier: Int) {
     > tier + 1 + (bay.stacks.size - 1) * bay.crane.height
   claim plan.has_no_plan(bay)
 
-  position.start_has_every_container(start, bay)
   crowded(start, bay.crane, solutions.endless, at, tier)
   solutions.rules_out_the_bay(bay, start)
 }
@@ -62,7 +59,6 @@ proof fn crowded(state: State, crane: Crane, lifts: Int, at: Int, tier: Int) {
   decreases (max(lifts + 1, 0), max(state.trucks - state.served, 0))
   claim not state.is_solvable(crane, lifts)
 
-  puzzle.solvable_if_done(state, crane, lifts)
   if not state.is_solvable(crane, lifts) { return }
 
   // The other stacks can't hold enough for it to be on top.
@@ -75,7 +71,6 @@ proof fn crowded(state: State, crane: Crane, lifts: Int, at: Int, tier: Int) {
     puzzle.shifting_keeps_valid(state, from, to)
     crowded(state.shifted(from, to), crane, lifts - 1, at, tier)
   } else {
-    puzzle.loading_keeps_valid(state, from)
     crowded(state.loaded(from), crane, lifts, at, tier)
   }
 }
