@@ -16,6 +16,9 @@
 6. Each drawing on the sheet shows the bay as it is after that lift.
 7. Taking a container out of the bay never makes Go refuse a lift that it would have allowed. The
    search loads each truck as soon as it can, so rules 3 and 4 depend on this.
+8. A plan's count of extra lifts is right, and no plan has fewer than a figure that's given for "none
+   has fewer than" or "at least".
+9. The rules in yard/crane.go and in src/crane.stet allow the same lifts.
 
 ## Other rules
 - A container that's in no pickup line stays in the bay, and may end up in any stack.
@@ -26,4 +29,5 @@
 - Names are case-sensitive, in visible ASCII without `:` or `#`. Weights have up to three decimals.
 - A search that finishes gives the same plan each time. One that runs out of time may not.
 - `--time` limits the search, and not reading the bay or printing the sheet.
-- An impossible bay with many positions and no plain obstacle is reported as out of time.
+- An impossible bay with many positions and no plain obstacle is reported as out of time. Ten
+  thousand positions can be too many for the default time.

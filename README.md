@@ -56,18 +56,41 @@ limits on reach or weight, tend to get the best plan found. A long search can us
 - src/beam.stet takes turns with it to find good plans early, and src/obstacle.stet spots bays that
   are plainly impossible. src/planner.stet gives the verdict.
 - src/plan.stet replays every plan from the starting bay before it's printed.
+- src/puzzle.stet, src/solutions.stet and src/proofs/ are only for the proofs, and aren't compiled.
 
 ## How far to trust it
-**Checked on every run.** A plan is printed only if it passes the replay. It's proved that in a plan
-that passes, each lift takes the top container of a stack, Go was asked about that very lift and
-allowed it, and the containers that leave are exactly the pickups, in order.
+A *plan* here is any list of lifts in which each takes the top container of a stack, each keeps the
+crane's rules, and the containers that leave are exactly the pickups, in order. That's `is_plan`, in
+src/plan.stet.
 
-**Proved.** The planner calls a plan shortest only if its extra lifts equal the search's lower
-bound. It calls a bay impossible only if the search reported that it had tried everything, or an
-obstacle was found, so running out of time can't cause that verdict.
+**Proved,** for every bay, whenever the time or the search's memory runs out:
+- A plan that's called shortest is for the bay that was read, and no plan has fewer extra lifts.
+- A bay that's called impossible has no plan. Nothing else gets that verdict, or has main return 1.
+- No plan has fewer extra lifts than the figure after "none has fewer than" or "at least".
+- The verdict's count of extra lifts is the number of the plan's lifts that don't load a truck.
+- The replay accepts every plan and nothing else, and Go was asked about each lift and allowed it.
+- The sheet makes one drawing from the starting bay, and one from the bay after each lift. Each has
+  enough tiers for every stack, and each place in a row has the name and truck number of the
+  container that's there, or no name. Each instruction is made from that lift's stacks, container
+  and truck.
 
-**Only tested.** That the lower bound, the pruning and the obstacles are right is argued in comments,
-and tested against the Go search on small made-up bays, also with time running out at many points.
-On bays of up to 14 containers, with only a height limit, the search is also compared with a plain
-one. The Go rules, reading the bay, and the words and drawings of the output are tested too. One
-test replays the printed sheets of large bays from their text alone.
+**Where the proofs stop.**
+- They can't read Go, so they go by the crane's rules as src/crane.stet states them again. To change
+  a rule, change both, and `stet prove` then says whether the searches are still right.
+- They start from the bay as it was read, and end at the pieces of text that are printed.
+- They say nothing of a run that panics, or of how long it takes to find an answer.
+
+**Checked on every run.** A plan is printed only if it passes the replay. Each time Go is asked, it
+has to agree with src/crane.stet on whether the lift is allowed, and whether the container is too
+heavy. If either check fails, the program panics and gives no verdict.
+
+**Only tested.**
+- That Go agrees with src/crane.stet on the lifts that a run doesn't ask about. A test tries both
+  sides of every limit.
+- That the searches find an answer when they have time. They're compared with the old Go planner on
+  bays of up to 8 containers, also when time or memory is short. The built program is compared with
+  a plain search on about 100 bays of 18 to 22, with every kind of limit, and with containers that
+  stay.
+- Reading the bay, the other exit codes, and the reason that's given for an impossible bay.
+- The rest of the wording, and padding, joining and printing the drawings. Tests read whole sheets
+  back from their text, for generated plans with awkward names, and for large bays.

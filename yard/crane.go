@@ -50,6 +50,9 @@ const (
 //
 // Callers rely on this: taking a container out of Beneath never turns an allowed lift into a
 // refused one. That's why it never costs a lift to load a truck as soon as its container is free.
+//
+// The new planner's proofs go by a statement of these rules in src/crane.stet, and it panics on an
+// answer that disagrees with that. So change the two together.
 func (c Crane) Check(lift Lift) Ruling {
 	if lift.Weight > c.Capacity {
 		return TooHeavy
