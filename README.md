@@ -63,7 +63,7 @@ A *plan* here is any list of lifts in which each takes the top container of a st
 crane's rules, and the containers that leave are exactly the pickups, in order. That's `is_plan`, in
 src/plan.stet.
 
-**Proved,** for every bay, whenever the time or the search's memory runs out:
+**Proved,** for every bay, even if the time or the search's memory runs out:
 - A plan that's called shortest is for the bay that was read, and no plan has fewer extra lifts.
 - A bay that's called impossible has no plan. Nothing else gets that verdict, or has main return 1.
 - No plan has fewer extra lifts than the figure after "none has fewer than" or "at least".
