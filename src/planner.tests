@@ -41,3 +41,19 @@ test "more time takes a hard bay from no plan, to an unproved one, to the shorte
 test "a bay that needs no digging needs no time" {
   expect solve_within(bay.parse("height 2\nstack B:1 A:1\npickup A B"), 0) is :shortest(_)
 }
+
+test "a bay with few positions gets a plan, however long that has to be" {
+  tower = bay.parse("""
+    height 7
+    reach 1
+    margin 0
+    stack A:30 B:28 C:26 D:24 E:22 F:20 G:18
+    stack
+    stack
+    pickup A
+    """)
+
+  expect made_up.old_fewest(tower) == 243
+  expect solve_within(tower, 50_000) is :shortest(plan) | :unproved(plan, _)
+    and plan.extra_lifts() == 243
+}

@@ -23,6 +23,20 @@ expect_exit 0 "$PROGRAM" bay
 expect_text out 'Shortest plan: 1 extra lift.'
 expect_text out 'move B (20 t) from stack 1 to stack 3'
 
+# The old planner runs out of layouts here in a twentieth of a second.
+cat > jammed <<END
+height 4
+reach 2
+margin 0
+stack C1:16 C6:15 C9:12
+stack C2:27 C3:26 C4:20
+stack C0:12 C10:19 C11:19
+stack C5:4 C7:11 C8:6
+pickup C2 C4 C6 C7 C8 C10
+END
+expect_exit 1 "$PROGRAM" jammed
+expect_text out 'Impossible: no sequence of allowed lifts serves every truck.'
+
 expect_exit 2 "$PROGRAM" missing
 expect_text err 'no such file or folder'
 
