@@ -62,6 +62,11 @@ pub fn old_fewest(made_up: Bay) -> Int? {
   }
 }
 
+// Whether the old planner finishes before it holds more than this many layouts.
+pub fn old_finishes(made_up: Bay, layouts: Int) -> Bool {
+  OldPlanner.search(made_up.crane, made_up.stacks, made_up.pickups, layouts) != :gave_up
+}
+
 test "the old planner's plans replay, and the small bays are a fair mix" {
   answers = List.filled_by(200, seed => small_bay(seed)).map(made_up => old_fewest(made_up))
   expect answers.count(fewest => fewest is none) >= 20

@@ -57,3 +57,25 @@ test "a bay with few positions gets a plan, however long that has to be" {
   expect solve_within(tower, 50_000) is :shortest(plan) | :unproved(plan, _)
     and plan.extra_lifts() == 243
 }
+
+// The old planner considers every pair of stacks once in each layout.
+test "a tight bay gets a plan or is called impossible, within five times the old planner's work" {
+  set_time_limit(120s)
+  var impossible = 0, planned = 0
+  for seed in 0..250 {
+    (width, height, count) = [(3, 5, 11), (4, 4, 13), (5, 3, 13), (4, 5, 16)][seed % 4]
+    trucks = if seed % 5 == 0 { 2 } else { count }
+    tight = made_up.sized_bay(seed, width, height, count, "reach 1\nmargin 10", trucks)
+    layouts = [125, 250, 500].first_where(most => made_up.old_finishes(tight, most)) else continue
+    outcome = solve_within(tight, 5 * layouts * width * width)
+    if made_up.old_fewest(tight) is none {
+      expect outcome is :impossible(_)
+      impossible += Int(outcome is :impossible(none))
+    } else {
+      expect outcome is :shortest(_) | :unproved(_, _)
+      planned += 1
+    }
+  }
+
+  expect impossible >= 20 and planned >= 20
+}

@@ -17,7 +17,6 @@ import (
 const (
 	bays       = 120
 	maxLayouts = 150_000 // The plain search gives up past this many.
-	fewLayouts = 2_000   // The program has to show that a bay with no more is impossible.
 	impossible = -1
 	gaveUp     = -2
 )
@@ -157,25 +156,19 @@ func (b bay) search() (fewest, layouts int) {
 	return impossible, len(lifts)
 }
 
-func verdict(b bay, time string) string {
-	command := exec.Command(os.Getenv("PROGRAM"), "--time", time)
+func verdict(b bay) string {
+	command := exec.Command(os.Getenv("PROGRAM"), "--time", "60s")
 	command.Stdin = strings.NewReader(b.text())
 	output, _ := command.CombinedOutput()
 	line, _, _ := strings.Cut(string(output), "\n")
 	return line
 }
 
-func agrees(b bay, fewest, layouts int) bool {
+func agrees(b bay, fewest int) bool {
 	if fewest != impossible {
-		return strings.HasPrefix(verdict(b, "60s"), fmt.Sprintf("Shortest plan: %d extra lift", fewest))
+		return strings.HasPrefix(verdict(b), fmt.Sprintf("Shortest plan: %d extra lift", fewest))
 	}
-	if layouts <= fewLayouts {
-		return strings.HasPrefix(verdict(b, "60s"), "Impossible")
-	}
-
-	// Each pass of the program's search goes over the layouts again, so it may need minutes.
-	said := verdict(b, "1s")
-	return strings.HasPrefix(said, "Impossible") || strings.HasPrefix(said, "Out of time")
+	return strings.HasPrefix(verdict(b), "Impossible")
 }
 
 func main() {
@@ -183,6 +176,7 @@ func main() {
 	owed := map[string]int{
 		"impossible": 10, "reach": 50, "margin": 50, "capacity": 2,
 		"some stay": 50, "none stay": 15, "beyond the blockers": 40,
+		"impossible with many layouts": 1,
 	}
 	note := func(kind string, applies bool) {
 		if applies {
@@ -195,10 +189,11 @@ func main() {
 		if fewest == gaveUp {
 			continue
 		}
-		if !agrees(b, fewest, layouts) {
+		if !agrees(b, fewest) {
 			log.Fatalf("the plain search gives %d for this bay:\n%s", fewest, b.text())
 		}
-		note("impossible", fewest == impossible && layouts <= fewLayouts)
+		note("impossible", fewest == impossible)
+		note("impossible with many layouts", fewest == impossible && layouts > 10_000)
 		note("reach", fewest >= 0 && b.crane.Reach != yard.NoLimit)
 		note("margin", fewest >= 0 && b.crane.Margin != yard.NoLimit)
 		note("capacity", fewest >= 0 && b.crane.Capacity != yard.NoLimit)
