@@ -54,7 +54,10 @@ limits on reach or weight, tend to get the best plan found. A long search can us
 - src/deepening.stet rules out short plans by iterative deepening. It prunes by the lower bounds in
   src/bound.stet, and by remembering positions.
 - src/beam.stet takes turns with it to find good plans early, and src/obstacle.stet spots bays that
-  are plainly impossible. src/planner.stet gives the verdict.
+  are plainly impossible.
+- Until there's a plan, src/flood.stet takes turns too, and visits each position once. In a tight
+  bay it finds a first plan, or that there's none. Only deepening shows that a plan is the shortest.
+- src/planner.stet runs the turns, and gives the verdict.
 - src/plan.stet replays every plan from the starting bay before it's printed.
 - src/puzzle.stet, src/solutions.stet and src/proofs/ are only for the proofs, and aren't compiled.
 
@@ -90,7 +93,8 @@ heavy. If either check fails, the program panics and gives no verdict.
 - That the searches find an answer when they have time. They're compared with the old Go planner on
   bays of up to 8 containers, also when time or memory is short. The built program is compared with
   a plain search on about 100 bays of 18 to 22, with every kind of limit, and with containers that
-  stay.
+  stay. A tight bay of up to 500 layouts has to get a plan, or be called impossible, within five
+  times the old planner's work.
 - Reading the bay, the other exit codes, and the reason that's given for an impossible bay.
 - The rest of the wording, and padding, joining and printing the drawings. Tests read whole sheets
   back from their text, for generated plans with awkward names, and for large bays.

@@ -1,21 +1,23 @@
-// Runs the two searches in turns, and decides what may be said about their results. Deepening
-// raises the lower bound, beams shorten the best plan, and a plan is the shortest once they meet.
+// Runs the searches in turns, and decides what may be said about their results. Deepening raises
+// the lower bound, beams shorten the best plan, and a plan is the shortest once they meet. Until
+// there's a plan, a flood looks for one too.
 import ./bay { Bay }
 import ./beam { Beam }
 import ./deepening { Deepening }
+import ./flood { Flood }
 import ./obstacle { Obstacle }
 import ./plan { Plan, extra_lifts_in, has_no_plan, needs_at_least }
 import ./position { Shift }
 
 // The beams of each pair of turns are twice as wide as the last. After these turns, wider ones
-// would take much memory and seldom help, so deepening has the rest of the time.
+// would take much memory and seldom help, so the other searches have the rest of the time.
 const beam_turns = 26
 const min_steps_per_turn = 1000
 
 // The last two cases mean that time ran out.
 pub type Outcome =
   | shortest(Plan)
-  | impossible(Obstacle?)  // With no obstacle, the search has tried every position.
+  | impossible(Obstacle?)  // With no obstacle, a search has tried every position.
   | unproved(Plan, at_least: Int)
   | undecided(at_least: Int)
 
@@ -77,7 +79,7 @@ pub fn solve(bay: Bay, is_time_up: fn() -> Bool) -> Outcome {
   // A bay is called impossible only on evidence, whatever the clock says.
   claim if result is :impossible(cause) {
     if cause is none {
-      Deepening.step returned some(:no_plan)
+      Deepening.step returned some(:no_plan) or Flood.step returned some(:no_plan)
     } else {
       obstacle.find returned some(_)
     }
@@ -86,9 +88,11 @@ pub fn solve(bay: Bay, is_time_up: fn() -> Bool) -> Outcome {
   if obstacle.find(bay) is some(found) { return :impossible(found) }
 
   var search = Deepening.new(bay), best: Plan? = none, turn = 0
+  var flood: Flood? = Flood.new(bay)
   loop {
-    // Both searches' results are for this bay.
+    // All of the searches' results are for this bay.
     invariant search.bay() == bay and if best is some(plan) { plan.bay == bay }
+    invariant if flood is some(running) { running.problem() == bay }
 
     var steps = min_steps_per_turn
     if beam_for(turn, bay, best) is some(beam) {
@@ -115,6 +119,21 @@ pub fn solve(bay: Bay, is_time_up: fn() -> Bool) -> Outcome {
       if finding is :shortest(shifts) { return judge(replayed(bay, shifts), search.lower_bound()) }
       if best is not none { panic("a bay with a plan isn't impossible") }
       return :impossible(none)
+    }
+
+    // The flood only has to find a first plan, or that there's none. Dropping it frees its memory.
+    if best is not none { flood = none }
+    for _ in 0..steps {
+      invariant if flood is some(running) { running.problem() == bay }
+      invariant if best is some(plan) { plan.bay == bay }
+
+      edit running = flood else break
+      if is_time_up() { return judge(best, search.lower_bound()) }
+
+      finding = running.step() else continue
+      if finding is :no_plan { return :impossible(none) }
+      if finding is :plan(shifts) { best = replayed(bay, shifts) }
+      flood = none
     }
 
     turn += 1

@@ -1,0 +1,30 @@
+import ./made_up
+import ./plan { Plan }
+
+fn finish(problem: Bay, memory: Int = default_memory) -> Finding {
+  var flood = Flood.new(problem, memory)
+  loop { return flood.step() else continue }
+}
+
+fn extra_lifts(problem: Bay, shifts: [Shift]) -> Int {
+  Plan.replay(problem, position.moves_for(problem, shifts)).extra_lifts()
+}
+
+test "it agrees with the old planner" (seed: Int) {
+  small = made_up.sized_bay(seed, 3, 3, 7, limits: each("", "reach 1", "margin 0"), trucks: 4)
+  found = finish(small)
+  match made_up.old_fewest(small) {
+    some(fewest) => expect found is :plan(shifts) and extra_lifts(small, shifts) == fewest
+    none => expect found == :no_plan
+  }
+}
+
+test "a bay that needs no digging takes no shift and no memory" {
+  expect finish(bay.parse("height 2\nstack B:1 A:1\npickup A B"), memory: 0) == :plan([])
+}
+
+test "when its memory runs out it gives up, and doesn't say that there's no plan" {
+  deadlocked = bay.parse("height 3\nmargin 0\nstack A:9 B:9\nstack C:1\npickup A")
+  expect finish(deadlocked) == :no_plan
+  expect finish(deadlocked, memory: each(0, 600)) == :too_many_positions
+}
