@@ -70,3 +70,8 @@ check_plan(30, 8, 170, 5, "Best plan found in time")
 # Far beyond any real bay, it still stops on time, and doesn't call the bay impossible.
 huge = run({"height": 3, "reach": 2}, *made_up_bay(10_000, 3, 15_000), 1)
 assert huge.returncode == 4 and huge.stdout.startswith("Out of time"), huge.stdout[:200]
+
+# The search has ten billion pairs of stacks to pass over before it comes to one with a container.
+weights = {"Z": 1, "Y": 1, "A": 9, "B": 9, "C": 1}
+stacks = [[] for _ in range(100_000)] + [["Z", "Y"], ["A", "B"], ["C"]]
+run({"height": 3, "reach": 1, "margin": 0}, weights, stacks, ["A"], 1)
