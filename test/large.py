@@ -71,7 +71,18 @@ check_plan(30, 8, 170, 5, "Best plan found in time")
 huge = run({"height": 3, "reach": 2}, *made_up_bay(10_000, 3, 15_000), 1)
 assert huge.returncode == 4 and huge.stdout.startswith("Out of time"), huge.stdout[:200]
 
-# The search has ten billion pairs of stacks to pass over before it comes to one with a container.
-weights = {"Z": 1, "Y": 1, "A": 9, "B": 9, "C": 1}
-stacks = [[] for _ in range(100_000)] + [["Z", "Y"], ["A", "B"], ["C"]]
-run({"height": 3, "reach": 1, "margin": 0}, weights, stacks, ["A"], 1)
+
+def check_stops(stacks):
+    """Its weights keep the first beam from a plan, so that each of the searches gets a turn."""
+    weights = {name: 9 if name in ("A", "B") else 1 for stack in stacks for name in stack}
+    result = run({"height": 3, "reach": 1, "margin": 0}, weights, stacks, ["A"], 1)
+    assert result.returncode in (0, 4), result.stdout[:200] + result.stderr
+
+
+# No step may take long, wherever the containers are among the stacks, and however many there are.
+knot = [["Z", "Y"], ["A", "B"], ["C"]]
+for gap in (100_000, 1_000, 10):
+    others = [[f"C{at}"] if at % gap == gap // 2 else [] for at in range(100_000)]
+    for at in (0, 50_000, 100_000):
+        check_stops(others[:at] + knot + others[at:])
+check_stops([[] for _ in range(100_000)] + knot)
