@@ -28,6 +28,9 @@
 - A `stack` line with no containers is an empty stack. Several `pickup` lines are joined in order.
 - Names are case-sensitive, in visible ASCII without `:` or `#`. Weights have up to three decimals.
 - A search that finishes gives the same plan each time. One that runs out of time may not.
-- `--time` limits the search, and not reading the bay or printing the sheet.
-- An impossible bay with many positions and no plain obstacle is reported as out of time. Ten
-  thousand positions can be too many for the default time.
+- `--time` limits the search, and not reading the bay or printing the sheet. Nor does it interrupt
+  a run of trucks that need no digging, which takes seconds if there are tens of thousands of both
+  trucks and stacks.
+- An impossible bay with many positions and no plain obstacle is reported as out of time. A hundred
+  thousand can be too many for the default time. Past a few hundred thousand, no `--time` may do.
+- A tight bay whose plans are all very long may get no plan in the default time either.

@@ -15,6 +15,10 @@ import ./solutions
 const default_memory = 1 << 30
 const bytes_per_visit = 120  // apart from the key
 
+// A step passes over this many shifts at most, since a huge bay has billions and the caller can
+// only stop between steps.
+const max_skipped = 10_000
+
 pub type Finding = shortest(List<Shift>) | no_plan
 
 // The fewest lifts that a position has been reached in, and the limit of the last pass to do so.
@@ -94,6 +98,7 @@ pub fn Deepening.step(edit self) -> Finding? {
     return none
   }
 
+  if @frames[@path.size].has_shifts_left() { return none }
   if @path.pop() is not none {
     _ = @frames.pop()
     return none
@@ -110,6 +115,8 @@ pub fn Deepening.step(edit self) -> Finding? {
   none
 }
 
+fn Frame.has_shifts_left(self) -> Bool { @next < @position.stacks.size * @position.stacks.size }
+
 spec fn Frame.is_at(self, shift: Shift) -> Bool {
   width = @position.stacks.size
   @next < width * width
@@ -118,26 +125,29 @@ spec fn Frame.is_at(self, shift: Shift) -> Bool {
     and shift.from != shift.to
 }
 
-// Moves the last frame on to a shift that's worth trying. Once a pass is known to have been cut,
-// there's nothing to learn from a shift beyond the limit.
+// Moves the last frame on, and returns a shift that's worth trying if it comes to one. Once a pass
+// is known to have been cut, there's nothing to learn from a shift beyond the limit.
 fn Deepening.next_shift(edit self) -> Shift? {
   claim @frames.size == old @frames.size
   claim @frames[@path.size].position == (old @frames)[@path.size].position
   claim if result is some(shift) {
     @frames[@path.size].is_at(shift)
   } else {
-    not @goal.has_untried(
-      @frames[@path.size].position.state(),
-      @frames[@path.size].next,
-      @path.size,
-    )
+    @frames[@path.size].has_shifts_left()
+      or not @goal.has_untried(
+        @frames[@path.size].position.state(),
+        @frames[@path.size].next,
+        @path.size,
+      )
   }
 
   spare = @limit - @frames.size
   edit frame = @frames[@path.size]
   width = frame.position.stacks.size
   spec state = frame.position.state()
-  while frame.next < width * width {
+  for _ in 0..max_skipped {
+    if not frame.has_shifts_left() { break }
+
     shift = Shift { from: frame.next / width, to: frame.next % width }
     proof tries_next(@goal, state, frame.next, @path.size)
     if shift.from != shift.to and not frame.position.stacks[shift.from].is_empty() {
