@@ -74,8 +74,9 @@ src/plan.stet.
 - The replay accepts every plan and nothing else, and Go was asked about each lift and allowed it.
 - The sheet makes one drawing from the starting bay, and one from the bay after each lift. Each has
   enough tiers for every stack, and each place in a row has the name and truck number of the
-  container that's there, or no name. Each instruction is made from that lift's stacks, container
-  and truck.
+  container that's there, or no name. Each instruction names that lift's container, the stack that
+  it's taken from, and the stack or truck that it goes to.
+- Unless the output is lost, a plan's verdict comes with that plan's sheet.
 
 **Where the proofs stop.**
 - They can't read Go, so they go by the crane's rules as src/crane.stet states them again. To change
@@ -95,6 +96,7 @@ heavy. If either check fails, the program panics and gives no verdict.
   a plain search on about 100 bays of 18 to 22, with every kind of limit, and with containers that
   stay. A tight bay of up to 500 layouts has to get a plan, or be called impossible, within five
   times the old planner's work.
+- That the search stops on time, and only says that time ran out when it has.
 - Reading the bay, the other exit codes, and the reason that's given for an impossible bay.
 - The rest of the wording, and padding, joining and printing the drawings. Tests read whole sheets
   back from their text, for generated plans with awkward names, and for large bays.

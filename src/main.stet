@@ -68,6 +68,12 @@ fn verdict(outcome: Outcome) -> Text {
 }
 
 fn print_outcome(outcome: Outcome) {
+  // The verdict and the sheet are about the same outcome, and a plan never comes without its sheet.
+  claim before verdict(described) { described == outcome }
+  claim if succeeds {
+    verdict returned _ and if outcome is :shortest(_) | :unproved(_, _) { sheet.write returned _ }
+  }
+
   claim before sheet.write(written, _) {
     outcome is :shortest(plan) | :unproved(plan, _) and plan == written
   }

@@ -66,6 +66,9 @@ fn Layout.new(plan: Plan) -> Layout {
 }
 
 fn Layout.framed(self, left: Str, label: Str, right: Str) -> Text {
+  // A label is never cut short or left out.
+  claim result.starts_with(" " + left + label) and result.ends_with(right)
+
   " {left}{label.pad_end(@label_width)}{right}"
 }
 
@@ -122,6 +125,16 @@ fn Layout.draw(self, stacks: Stacks, last_move: Move?) -> Text {
 }
 
 fn instruction(move: Move, container: Container, truck: Int) -> Text {
+  // The driver is told which container to take from where, and where it goes, in that order.
+  spec source = " from stack " + signed_decimal(move.from + 1)
+  claim if move.to is some(to) {
+    result.starts_with("move " + container.name + " (")
+      and result.ends_with(source + " to stack " + signed_decimal(to + 1))
+  } else {
+    result.starts_with("load " + container.name + " (")
+      and result.ends_with(source + " onto truck " + signed_decimal(truck))
+  }
+
   what = "{container.name} ({bay.tonnes_text(container.weight)}) from stack {move.from + 1}"
   if move.to is some(to) {
     "move {what} to stack {to + 1}"
