@@ -5,6 +5,13 @@
   in yard/crane.go are the builder's reading. Are they the yard's?
 - May the crane move a container that isn't covering the one due next? It may here, since that
   can save lifts. A yard that forbids it would need longer plans for some bays.
+- Should `#` start a comment anywhere in a line? It does, but the drawings also use it for trucks. So
+  `pickup B #1 A #2` is quietly planned for B's truck alone. Refusing a `#` before a digit would
+  catch that, and would refuse some comments.
+- Should a bay with no pickups be refused? It gets a shortest plan of no lifts, and so does a file
+  that was cut off before its pickup line.
+- May a breadth-first search call a plan shortest? The spec asks for iterative deepening, so the
+  flood's plan is only the best found until deepening catches up, which can take minutes.
 
 ## Rules that must always hold
 1. Every plan replays from the starting bay: each lift takes a container from the top of a stack,
