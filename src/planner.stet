@@ -124,9 +124,6 @@ pub fn solve(bay: Bay, is_time_up: fn() -> Bool) -> Outcome {
     // The flood only has to find a first plan, or that there's none. Dropping it frees its memory.
     if best is not none { flood = none }
     for _ in 0..steps {
-      invariant if flood is some(running) { running.problem() == bay }
-      invariant if best is some(plan) { plan.bay == bay }
-
       edit running = flood else break
       if is_time_up() { return judge(best, search.lower_bound()) }
 

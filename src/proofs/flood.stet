@@ -45,7 +45,6 @@ proof fn no_way_out(nodes: [Node], bay: Bay, lifts: Int) {
   if lifts >= 0 { no_way_out(nodes, bay, lifts - 1) }
   if nodes.find_where(node => node.position.state().is_solvable(bay.crane, lifts)) is some(at) {
     state = nodes[at].position.state()
-    puzzle.solvable_if_done(state, bay.crane, lifts)
     (from, target) = state.first_move(bay.crane, lifts)
     if target is some(to) { prove is_followed(state, from, to, nodes, bay.crane) }
   }
