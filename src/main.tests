@@ -80,6 +80,59 @@ test "bad input is refused" with scenarios {
   })
 }
 
+const numbered_comment = "a comment can't start with # and a digit; put a space after the #"
+
+test "a truck number isn't taken for a comment" with scenarios {
+  with_tool(() => {
+    expect run_command("", input: "height 2\nstack A:10 B:10\nstack\npickup B #1 A #2\n")
+      == refusal("line 4: {numbered_comment}")
+
+    scenarios.write_file("bay.txt", "# north bay\nheight 2\nstack A:10#2 B:10\nstack\npickup A\n")
+    expect run_command("bay.txt") == refusal("line 3: {numbered_comment}")
+  })
+}
+
+test "any other # starts a comment" with scenarios {
+  text = """
+    #1 crane
+      #2 bay
+    height 2 #two
+    stack A:10 B:10 # 2 boxes
+    stack #
+    pickup B A # trucks #1 and #2
+
+    """
+
+  printed = """
+    Shortest plan: 0 extra lifts. No plan has fewer.
+
+    [A #2] is container A, for truck 2.  >A #2< has just been set down.  (  ) is where it was.
+
+    Starting bay
+      2 | [B #1]   .
+      1 | [A #2]   .
+        +--------------
+            1      2
+
+    Lift 1 of 2: load B (10 t) from stack 1 onto truck 1
+      2 | (    )   .
+      1 | [A #2]   .
+        +--------------
+            1      2
+
+    Lift 2 of 2: load A (10 t) from stack 1 onto truck 2
+      2 |   .      .
+      1 | (    )   .
+        +--------------
+            1      2
+
+    """
+
+  with_tool(() => {
+    expect run_command("", input: text) == CommandResult { stdout: printed }
+  })
+}
+
 test "a reader that goes away ends the tool with 141" with scenarios {
   with_tool(() => {
     process = start_command("bay")
