@@ -1,3 +1,5 @@
+import random
+
 test "a bay is read with its limits, stacks and pickups" {
   bay = parse("""
     # Lines may come in any order.
@@ -61,4 +63,75 @@ test "a damaged file is read or refused, and never panics" (position: u8, damage
   text = "height 2\nreach 1\nmargin 2.5\nstack A:1 B:2.5\nstack\npickup A B # two"
   at = Int(position) % text.size
   _ = mistake_in("{text[..at]}{damage}{text[at + 1..]}")
+}
+
+// A bay, and the words of each line that's written for it.
+data Written {
+  stacks: List<List<Container>> = [],
+  pickups: List<Text> = [],
+  lines: List<List<Text>> = [],
+}
+
+// Puts the line somewhere after the last one of its kind, so that the kinds are mixed.
+fn Written.add_line(edit self, edit rng: random.Rng, take words: List<Text>) {
+  last = @lines.find_last_where(line => line.first() == words.first()) else -1
+  @lines.insert(rng.between(last + 1, @lines.size), words)
+}
+
+fn written_bay(edit rng: random.Rng) -> Written {
+  var written = Written {}, names = List<Text>()
+  for line in ["height 3", "reach 2", "capacity 30", "margin 0.5", "", ""] {
+    written.add_line(edit rng, line.words().map(word => "{word}"))
+  }
+
+  for at in 0..rng.between(1, 4) {
+    stack = List.filled_by(rng.below(4), tier => Container { name: "{at}{tier}", weight: 1000 })
+    written.add_line(edit rng, ["stack"] + stack.map(container => "{container.name}:1"))
+    names.append(stack.map(container => container.name))
+    written.stacks.push(stack)
+  }
+
+  rng.shuffle(edit names)
+  for _ in 0..rng.between(1, 3) {
+    due = names.split_off(rng.between(0, names.size))
+    written.add_line(edit rng, ["pickup"] + due)
+    written.pickups.append(due)
+  }
+
+  written
+}
+
+fn one_of(edit rng: random.Rng, choices: [Str]) -> Text { choices[rng.below(choices.size)] }
+
+test "every word that's written is read, or a number among them is refused" (seed: Int) {
+  var rng = random.new(seed), text = one_of(edit rng, ["", "\u{feff}"]), numbered_line: Int? = none
+  written = written_bay(edit rng)
+  for index, words in written.lines {
+    text.add(one_of(edit rng, ["", " ", "\t\u{c}"]))
+    for word in words {
+      text.add(word)
+      if rng.chance(0.03) {
+        text.add("{one_of(edit rng, ["", " ", "\t"])}#{rng.below(12)}")
+        numbered_line = numbered_line else index + 1
+      }
+
+      text.add(one_of(edit rng, [" ", "\t", "  "]))
+    }
+
+    if words.is_empty() {
+      text.add(one_of(edit rng, ["", "#{rng.below(12)} pickup X"]))
+    }
+
+    text.add(one_of(edit rng, ["", "#", "# 1", "#\t1", "##1", "#/", "#:", "#٣", "#pickup X #1"]))
+    text.add(one_of(edit rng, ["\n", "\r\n"]))
+  }
+
+  if numbered_line is some(line) {
+    expect mistake_in(text)
+      == "{line}: a comment can't start with # and a digit; put a space after the #"
+  } else {
+    bay = parse(text)
+    expect bay.stacks == written.stacks and bay.pickups == written.pickups
+    expect bay.crane == Crane { height: 3, reach: 2, capacity: 30_000, margin: 500 }
+  }
 }
