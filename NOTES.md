@@ -5,9 +5,6 @@
   in yard/crane.go are the builder's reading. Are they the yard's?
 - May the crane move a container that isn't covering the one due next? It may here, since that
   can save lifts. A yard that forbids it would need longer plans for some bays.
-- Should `#` start a comment anywhere in a line? It does, but the drawings also use it for trucks. So
-  `pickup B #1 A #2` is quietly planned for B's truck alone. Refusing a `#` before a digit would
-  catch that, and would refuse some comments.
 - Should a bay with no pickups be refused? It gets a shortest plan of no lifts, and so does a file
   that was cut off before its pickup line.
 - May a breadth-first search call a plan shortest? The spec asks for iterative deepening, so the
@@ -26,6 +23,8 @@
 8. A plan's count of extra lifts is right, and no plan has fewer than a figure that's given for "none
    has fewer than" or "at least".
 9. The rules in yard/crane.go and in src/crane.stet allow the same lifts.
+10. A bay that's accepted is read whole: every container on a stack line and every name on a pickup
+    line, outside a comment, is in the bay that's planned, in the order written.
 
 ## Other rules
 - A container that's in no pickup line stays in the bay, and may end up in any stack.
@@ -33,6 +32,8 @@
 - Reach counts stacks sideways. A lift clears any stack in between, however high.
 - A starting stack may break the weight margin, but one above the height limit is refused.
 - A `stack` line with no containers is an empty stack. Several `pickup` lines are joined in order.
+- A `#` and a digit after a word are reported ahead of that line's other mistakes. Only ASCII white
+  space parts words, so a no-break space before the `#` counts as a word.
 - Names are case-sensitive, in visible ASCII without `:` or `#`. Weights have up to three decimals.
 - A search that finishes gives the same plan each time. One that runs out of time may not.
 - `--time` limits the search, and not reading the bay or printing the sheet. Nor does it interrupt

@@ -26,7 +26,10 @@ A bay looks like this. `reach`, `capacity` and `margin` may be left out, and the
 
     pickup A B C D   # in the order that the trucks are due
 
-Its sheet has seven lifts, of which this is the first:
+A `#` starts a comment. But if a line's first `#` comes after a word and has a digit right after it,
+as in `pickup B #1 A #2`, the bay is refused. To make that a comment, put a space after the `#`.
+
+The sheet for this bay has seven lifts, of which this is the first:
 
     Lift 1 of 7: move B (12 t) from stack 2 to stack 3
       3 | [E   ]   .      .      .

@@ -139,11 +139,22 @@ fn Draft.finish(self) -> Bay {
   Bay { crane, stacks: @stacks, pickups: @pickups.keys() }
 }
 
+// The drawings write `B #1` for a truck, so after a word, that's more likely a slip than a comment.
+fn words_before_comment(text: Str, line: Int) -> List<Str> {
+  (before, comment) = text.cut('#')
+  words = before.words().list()
+  if not words.is_empty() and comment?.get(0) is some('0'..='9') {
+    message = "a comment can't start with # and a digit; put a space after the #"
+    fail Mistake { line, message }
+  }
+
+  words
+}
+
 pub fn parse(text: Str) -> Bay {
   var draft = Draft {}
   for index, line in text.trim_prefix("\u{feff}").lines() {
-    (before_comment, _) = line.cut('#')
-    draft.add_line(before_comment.words().list(), index + 1)
+    draft.add_line(words_before_comment(line, index + 1), index + 1)
   }
 
   draft.finish()

@@ -55,6 +55,14 @@ test "a bad pickup is refused" {
   expect mistake_in("height 2\nstack A:1\npickup A\npickup A") == "4: A is picked up twice"
 }
 
+const numbered_comment = "a comment can't start with # and a digit; put a space after the #"
+
+test "a # and a digit are refused ahead of the line's other mistakes, but not an earlier line's" {
+  line = each("height ", "height 2", "width 2 ", "stack A", "stack ", "pickup ", "\u{a0}")
+  expect mistake_in("{line}#{each(0..10)}\nstack A") == "1: {numbered_comment}"
+  expect mistake_in("stack A\n{line}#1") == "1: A needs a weight in tonnes, as in A:24.5"
+}
+
 test "a weight reads back as it's shown" (weight: Kilograms) {
   expect parse_tonnes(tonnes_text(weight).trim_suffix(" t")) == weight
 }
@@ -127,8 +135,7 @@ test "every word that's written is read, or a number among them is refused" (see
   }
 
   if numbered_line is some(line) {
-    expect mistake_in(text)
-      == "{line}: a comment can't start with # and a digit; put a space after the #"
+    expect mistake_in(text) == "{line}: {numbered_comment}"
   } else {
     bay = parse(text)
     expect bay.stacks == written.stacks and bay.pickups == written.pickups
