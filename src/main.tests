@@ -133,6 +133,37 @@ test "any other # starts a comment" with scenarios {
   })
 }
 
+test "a bay with no pickup line is refused, after any other mistake" with scenarios {
+  with_tool(() => {
+    stacks = "stack A:10 B:10\nstack\n"
+    expect run_command("", input: "height 2\n{stacks}") == refusal("there's no pickup line")
+    expect run_command("", input: "height 2\n{stacks}# pickup B A\n")
+      == refusal("there's no pickup line")
+    expect run_command("", input: "height 1\n{stacks}")
+      == refusal("line 2: this stack is 2 high, and the limit is 1")
+  })
+}
+
+test "a pickup line with no names gets a plan of no lifts" with scenarios {
+  text = "height 2\nstack A:10 B:10\nstack\npickup\n"
+  printed = """
+    Shortest plan: 0 extra lifts. No plan has fewer.
+
+    [A #2] is container A, for truck 2.  >A #2< has just been set down.  (  ) is where it was.
+
+    Starting bay
+      2 | [B]  .
+      1 | [A]  .
+        +--------
+           1   2
+
+    """
+
+  with_tool(() => {
+    expect run_command("", input: text) == CommandResult { stdout: printed }
+  })
+}
+
 test "a reader that goes away ends the tool with 141" with scenarios {
   with_tool(() => {
     process = start_command("bay")
