@@ -142,3 +142,23 @@ test "every word that's written is read, or a number among them is refused" (see
     expect bay.crane == Crane { height: 3, reach: 2, capacity: 30_000, margin: 500 }
   }
 }
+
+test "a file that has lost lines is read only if it still has each kind that it needs" (seed: Int) {
+  var rng = random.new(seed)
+  whole = written_bay(edit rng).lines
+  lines = whole[..rng.between(0, whole.size)].filter(_ => rng.chance(0.9))
+  due = lines.filter(line => line.first() == "pickup").flat_map(line => copy line[1..])
+  text = lines.map(line => line.join(" ")).join("\n")
+
+  missing = ["height", "stack", "pickup"].first_where(kind => {
+    not lines.any(line => line.first() == kind)
+  })
+
+  if missing is some(kind) {
+    expect mistake_in(text) == "0: there's no {kind} line"
+  } else if due.all(name => text.contains(" {name}:")) {
+    expect parse(text).pickups == due
+  } else {
+    expect mistake_in(text).ends_with(" isn't in any stack")
+  }
+}
