@@ -5,8 +5,6 @@
   in yard/crane.go are the builder's reading. Are they the yard's?
 - May the crane move a container that isn't covering the one due next? It may here, since that
   can save lifts. A yard that forbids it would need longer plans for some bays.
-- Should a bay with no pickups be refused? It gets a shortest plan of no lifts, and so does a file
-  that was cut off before its pickup line.
 - May a breadth-first search call a plan shortest? The spec asks for iterative deepening, so the
   flood's plan is only the best found until deepening catches up, which can take minutes.
 
@@ -32,6 +30,8 @@
 - Reach counts stacks sideways. A lift clears any stack in between, however high.
 - A starting stack may break the weight margin, but one above the height limit is refused.
 - A `stack` line with no containers is an empty stack. Several `pickup` lines are joined in order.
+- A missing pickup line is reported only if the bay has no other mistake. A file that's cut off
+  after its first `pickup` word can't be told from a shorter order, and is planned as one.
 - A `#` and a digit after a word are reported ahead of that line's other mistakes. Only ASCII white
   space parts words, so a no-break space before the `#` counts as a word.
 - Names are case-sensitive, in visible ASCII without `:` or `#`. Weights have up to three decimals.

@@ -26,6 +26,8 @@ A bay looks like this. `reach`, `capacity` and `margin` may be left out, and the
 
     pickup A B C D   # in the order that the trucks are due
 
+A bay with no `pickup` line is refused. If no truck is due, write `pickup` with no names.
+
 A `#` starts a comment. But if a line's first `#` comes after a word and has a digit right after it,
 as in `pickup B #1 A #2`, the bay is refused. To make that a comment, put a space after the `#`.
 

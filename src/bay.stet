@@ -36,6 +36,7 @@ type Draft {
   stacks: List<List<Container>> = [],
   stack_lines: List<Int> = [],
   pickups: Map<Text, Int> = Map(),
+  has_pickup_line: Bool = false,
 }
   claim has_unique_names(@stacks)
   claim every stack in @stacks, container in stack { @names.has(container.name) }
@@ -90,6 +91,7 @@ fn Draft.add_stack(edit self, words: [Str], line: Int) {
 }
 
 fn Draft.add_pickups(edit self, names: [Str], line: Int) {
+  @has_pickup_line = true
   for name in names {
     if @pickups.has(name) { fail Mistake { line, message: "{name} is picked up twice" } }
     @pickups[name] = line
@@ -127,6 +129,10 @@ fn Draft.finish(self) -> Bay {
 
   for name, line in @pickups {
     if not @names.has(name) { fail Mistake { line, message: "{name} isn't in any stack" } }
+  }
+
+  if not @has_pickup_line {
+    fail Mistake { line: none, message: "there's no pickup line" }
   }
 
   crane = Crane {

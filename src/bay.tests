@@ -20,8 +20,8 @@ test "a bay is read with its limits, stacks and pickups" {
   expect bay.pickups == ["B", "A"]
 }
 
-test "a file from Windows is read, and only the height is required" {
-  expect parse("\u{feff}height 1\r\nstack\tA:1\r\n").crane == Crane { height: 1 }
+test "a file from Windows is read, and the height is the only limit that's required" {
+  expect parse("\u{feff}height 1\r\nstack\tA:1\r\npickup\r\n").crane == Crane { height: 1 }
 }
 
 fn mistake_in(text: Str) -> Text {

@@ -27,7 +27,7 @@ test "the bound is never above the old planner's count" (seed: Int) {
 // A bay that starts where this position is. Its only limit is height, so its plans are the shortest
 // that the bound has to stay below.
 fn bay_at(position: Position, crane: Crane) -> Bay {
-  var text = "height {crane.height}"
+  var text = "height {crane.height}\npickup"
   for at, stack in position.stacks {
     text.add("\nstack")
     for tier, slot in stack {

@@ -43,13 +43,15 @@ test "each lift is followed by the bay as it then is" {
 }
 
 test "an empty bay is just the ground" {
-  expect sheet_for("height 1\nstack\nstack", []).ends_with("bay\n    +--------\n       1   2\n")
+  expect sheet_for("height 1\nstack\nstack\npickup", [])
+    .ends_with("bay\n    +--------\n       1   2\n")
 }
 
 test "two-digit tiers and stacks keep their columns" {
   tall = List.filled_by(10, at => "{at}:1").join(" ")
-  lines =
-    sheet_for("height 10\n{"stack\n".repeat(9)}stack {tall}", []).lines().map(line => "{line}")
+  lines = sheet_for("height 10\n{"stack\n".repeat(9)}stack {tall}\npickup", [])
+    .lines()
+    .map(line => "{line}")
   expect lines[3] == "  10 |  .    .    .    .    .    .    .    .    .   [9 ]"
   expect lines[12] == "   1 |  .    .    .    .    .    .    .    .    .   [0 ]"
   expect lines[14] == "        1    2    3    4    5    6    7    8    9    10"
