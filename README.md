@@ -101,7 +101,8 @@ heavy. If either check fails, the program panics and gives no verdict.
   a plain search on about 100 bays of 18 to 22, with every kind of limit, and with containers that
   stay. A tight bay of up to 500 layouts has to get a plan, or be called impossible, within five
   times the old planner's work.
-- That the search stops on time, and only says that time ran out when it has.
+- That the search stops on time, with or without `--time`, and only says that time ran out when it
+  has.
 - Reading the bay, the other exit codes, and the reason that's given for an impossible bay.
 - The rest of the wording, and padding, joining and printing the drawings. Tests read whole sheets
   back from their text, for generated plans with awkward names, and for large bays.

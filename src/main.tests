@@ -63,6 +63,9 @@ test "a plan that isn't proved shortest isn't called so" {
       + "A shorter one may exist, but none has fewer than 0. Search for longer with --time."
 }
 
+// test/large.py also times the built program with no --time.
+test "the search has 10 seconds by default" { expect Options { file: none }.time == 10s }
+
 fn refusal(message: Str) -> CommandResult {
   CommandResult { exit_code: 2, stderr: "crane-moves: {message}\n" }
 }

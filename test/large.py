@@ -6,6 +6,8 @@ import re
 import subprocess
 import time
 
+DEFAULT_SECONDS = 10
+
 
 def made_up_bay(width, height, count):
     rng = random.Random(1)
@@ -18,13 +20,18 @@ def made_up_bay(width, height, count):
 
 
 def run(limits, weights, stacks, pickups, seconds):
+    """If `seconds` is None, there's no --time, and the limit should be the default."""
     lines = [f"{name} {value}" for name, value in limits.items()]
     lines += ["stack " + " ".join(f"{name}:{weights[name]}" for name in stack) for stack in stacks]
     lines.append("pickup " + " ".join(pickups))
-    command = [os.environ["PROGRAM"], "--time", f"{seconds}s"]
+    command = [os.environ["PROGRAM"]] + (["--time", f"{seconds}s"] if seconds else [])
+    limit = seconds or DEFAULT_SECONDS
     started = time.monotonic()
-    result = subprocess.run(command, input="\n".join(lines), text=True, capture_output=True)
-    assert time.monotonic() - started < seconds + 5, "it ran far past its time limit"
+    result = subprocess.run(
+        command, input="\n".join(lines), text=True, capture_output=True, timeout=limit + 5
+    )
+    if result.stdout.startswith(("Best plan found in time", "Out of time")):
+        assert time.monotonic() - started >= limit, "it gave up before its time limit"
     return result
 
 
@@ -66,6 +73,7 @@ def check_plan(width, height, count, seconds, verdict):
 
 check_plan(6, 5, 24, 60, "Shortest plan")
 check_plan(30, 8, 170, 5, "Best plan found in time")
+check_plan(30, 8, 170, None, "Best plan found in time")
 
 # Far beyond any real bay, it still stops on time, and doesn't call the bay impossible.
 huge = run({"height": 3, "reach": 2}, *made_up_bay(10_000, 3, 15_000), 1)

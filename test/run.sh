@@ -37,6 +37,11 @@ END
 expect_exit 1 "$PROGRAM" jammed
 expect_text out 'Impossible: no sequence of allowed lifts serves every truck.'
 
+# Every write to /dev/full fails, as on a full disk.
+to_full_disk() { "$@" > /dev/full; }
+expect_exit 3 to_full_disk "$PROGRAM" "$(dirname "$0")/../examples/bay.txt"
+expect_text err 'the output is incomplete'
+
 expect_exit 2 "$PROGRAM" missing
 expect_text err 'no such file or folder'
 
