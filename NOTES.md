@@ -1,13 +1,5 @@
 # Notes
 
-## Open questions
-- The spec names rules for stack height, reach and weight, but doesn't say what they are. The ones
-  in yard/crane.go are the builder's reading. Are they the yard's?
-- May the crane move a container that isn't covering the one due next? It may here, since that
-  can save lifts. A yard that forbids it would need longer plans for some bays.
-- May a breadth-first search call a plan shortest? The spec asks for iterative deepening, so the
-  flood's plan is only the best found until deepening catches up, which can take minutes.
-
 ## Rules that must always hold
 1. Every plan replays from the starting bay: each lift takes a container from the top of a stack,
    and the crane's rules, in Go, allow it.
@@ -25,6 +17,10 @@
     line, outside a comment, is in the bay that's planned, in the order written.
 
 ## Other rules
+- The rules for stack height, reach and weight in yard/crane.go are the yard's.
+- The crane may move any top container, even one that isn't covering the one due next.
+- The flood's plan is called shortest only once deepening has shown that it is, which can take
+  minutes. Until then it's the best plan found.
 - A container that's in no pickup line stays in the bay, and may end up in any stack.
 - A truck pulls up beside the stack that it's loaded from, so reach doesn't apply to it.
 - Reach counts stacks sideways. A lift clears any stack in between, however high.
