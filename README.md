@@ -72,6 +72,8 @@ crane's rules, and the containers that leave are exactly the pickups, in order. 
 src/plan.stet.
 
 **Proved,** for every bay, even if the time or the search's memory runs out:
+- A bay that's accepted has a pickup line, and is read whole. Its stacks and pickups have just the
+  names that are written on the stack and pickup lines, before any `#`, in the order written.
 - A plan that's called shortest is for the bay that was read, and no plan has fewer extra lifts.
 - A bay that's called impossible has no plan. Nothing else gets that verdict, or has main return 1.
 - No plan has fewer extra lifts than the figure after "none has fewer than" or "at least".
@@ -86,7 +88,8 @@ src/plan.stet.
 **Where the proofs stop.**
 - They can't read Go, so they go by the crane's rules as src/crane.stet states them again. To change
   a rule, change both, and `stet prove` then says whether the searches are still right.
-- They start from the bay as it was read, and end at the pieces of text that are printed.
+- They take the weights and the crane's limits as they were read, and end at the pieces of text that
+  are printed.
 - They say nothing of a run that panics, or of how long it takes to find an answer.
 
 **Checked on every run.** A plan is printed only if it passes the replay. Each time Go is asked, it
@@ -103,6 +106,9 @@ heavy. If either check fails, the program panics and gives no verdict.
   times the old planner's work.
 - That the search stops on time, with or without `--time`, and only says that time ran out when it
   has.
-- Reading the bay, the other exit codes, and the reason that's given for an impossible bay.
+- Reading weights and limits, that a good bay is accepted, and that a `#` and a digit after a word
+  are refused. Generated bays are written out and read back, also with lines missing.
+- The other exit codes, including 3 on a full disk, and the reason that's given for an impossible
+  bay.
 - The rest of the wording, and padding, joining and printing the drawings. Tests read whole sheets
   back from their text, for generated plans with awkward names, and for large bays.

@@ -72,8 +72,15 @@ fn Draft.set_limit(edit self, name: Str, value: Int?, expected: Str, line: Int) 
 }
 
 fn Draft.add_stack(edit self, words: [Str], line: Int) {
+  claim if succeeds {
+    @stacks.last() is some(added)
+      and @stacks == old @stacks + [added]
+      and is_written_as(added, words)
+  }
+
   var stack = List<Container>()
-  for word in words {
+  for tier, word in words {
+    invariant is_written_as(stack, words[..tier])
     invariant every container in stack { @names.has(container.name) }
     invariant has_unique_names(@stacks + [stack])
 
@@ -91,8 +98,14 @@ fn Draft.add_stack(edit self, words: [Str], line: Int) {
 }
 
 fn Draft.add_pickups(edit self, names: [Str], line: Int) {
+  claim if succeeds {
+    @has_pickup_line and @pickups.keys() == (old @pickups).keys() + names
+  }
+
   @has_pickup_line = true
-  for name in names {
+  for at, name in names {
+    invariant @pickups.keys() == (old @pickups).keys() + names[..at]
+
     if @pickups.has(name) { fail Mistake { line, message: "{name} is picked up twice" } }
     @pickups[name] = line
   }
@@ -115,6 +128,10 @@ fn Draft.add_line(edit self, words: [Str], line: Int) {
 }
 
 fn Draft.finish(self) -> Bay {
+  claim if succeeds {
+    result.stacks == @stacks and result.pickups == @pickups.keys()
+  }
+
   height = @limits.get("height") else fail Mistake { line: none, message: "there's no height line" }
   if @stacks.is_empty() {
     fail Mistake { line: none, message: "there's no stack line" }
@@ -157,11 +174,50 @@ fn words_before_comment(text: Str, line: Int) -> List<Str> {
   words
 }
 
+// For each line that begins with the keyword, the other words before any `#`.
+spec fn listed(lines: [Str], keyword: [u8]) -> List<List<List<u8>>> {
+  line = lines.last() else return []
+  earlier = listed(lines[..lines.size - 1], keyword)
+  words = line.bytes.cut('#').0.word_list()
+  if words.size > 0 and words[0] == keyword { earlier + [words[1..]] } else { earlier }
+}
+
+spec fn is_written_as(stack: [Container], words: [List<u8>]) -> Bool {
+  stack.size == words.size
+    and every tier in 0..stack.size { stack[tier].name.bytes == words[tier].cut(':').0 }
+}
+
+spec fn are_written_in(stacks: [List<Container>], lines: [Str]) -> Bool {
+  written = listed(lines, "stack")
+  stacks.size == written.size
+    and every at in 0..stacks.size { is_written_as(stacks[at], written[at]) }
+}
+
+spec fn pickups_in(lines: [Str]) -> List<List<u8>> {
+  listed(lines, "pickup").flat_map(names => names)
+}
+
 pub fn parse(text: Str) -> Bay {
+  spec written = text.trim_prefix("\u{feff}").lines()
+
+  // A bay is read whole: it has just the containers and the pickups that are written, in order.
+  claim if succeeds { are_written_in(result.stacks, written) }
+  claim if succeeds { result.pickups == pickups_in(written) }
+
+  // A file that has lost its pickup lines isn't taken to say that no truck is due.
+  claim if succeeds { listed(written, "pickup").size > 0 }
+
   var draft = Draft {}
-  for index, line in text.trim_prefix("\u{feff}").lines() {
+  lines = text.trim_prefix("\u{feff}").lines()
+  for index, line in lines {
+    invariant are_written_in(draft.stacks, lines[..index])
+    invariant draft.pickups.keys() == pickups_in(lines[..index])
+    invariant draft.has_pickup_line == (listed(lines[..index], "pickup").size > 0)
+
     draft.add_line(words_before_comment(line, index + 1), index + 1)
   }
 
+  prove lines[..lines.size] == lines
+  prove are_written_in(draft.stacks, lines)
   draft.finish()
 }

@@ -88,6 +88,12 @@ fn print_outcome(outcome: Outcome) {
 }
 
 fn read_bay(file: cli.FileOrDash?) -> Bay {
+  // The bay is parsed from all of the input, so the claims of `parse` are about that.
+  claim if succeeds {
+    last io.Reader.read_all returned input
+      and any bay.parse(text) returned parsed { text.bytes == input and parsed == result }
+  }
+
   reader = io.reader_or_stdin(file?.path())
   bytes = reader.read_all()
   bay.parse(bytes.utf8() else fail bay.Mistake { line: none, message: "the bay isn't UTF-8 text" })
