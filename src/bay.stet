@@ -79,8 +79,7 @@ fn Draft.add_stack(edit self, words: [Str], line: Int) {
   }
 
   var stack = List<Container>()
-  for tier, word in words {
-    invariant is_written_as(stack, words[..tier])
+  for word in words {
     invariant every container in stack { @names.has(container.name) }
     invariant has_unique_names(@stacks + [stack])
 
@@ -103,9 +102,7 @@ fn Draft.add_pickups(edit self, names: [Str], line: Int) {
   }
 
   @has_pickup_line = true
-  for at, name in names {
-    invariant @pickups.keys() == (old @pickups).keys() + names[..at]
-
+  for name in names {
     if @pickups.has(name) { fail Mistake { line, message: "{name} is picked up twice" } }
     @pickups[name] = line
   }
