@@ -3,31 +3,43 @@
 ## Rules that must always hold
 1. Every plan replays from the starting bay: each lift takes a container from the top of a stack,
    and the crane's rules, in Go, allow it.
-2. Each truck gets the container that it came for, in the pickup order, and no other leaves the bay.
-3. A plan is called shortest only when every plan with fewer extra lifts has been ruled out.
-4. A bay is called impossible only when it has no plan. Running out of time is never reported so.
-5. Wherever the new search and the old Go planner both finish, they count the same extra lifts.
+2. Each truck gets the container that it came for, and no other leaves the bay. No truck is served
+   before every truck of an earlier line, and a pickup line keeps its order. Only a slot's trucks
+   may go in any order.
+3. A plan is called shortest only when every plan with fewer extra lifts has been ruled out, in
+   every order that the slots allow.
+4. A bay is called impossible only when it has no plan in any of those orders, and the reason that's
+   given holds for all of them. Running out of time is never reported so.
+5. Wherever the new search and the old Go planner both finish, the new one counts the least extra
+   lifts that the old one gives over all the allowed orders.
 6. Each drawing on the sheet shows the bay as it is after that lift.
 7. Taking a container out of the bay never makes Go refuse a lift that it would have allowed. The
    search loads each truck as soon as it can, so rules 3 and 4 depend on this.
 8. A plan's count of extra lifts is right, and no plan has fewer than a figure that's given for "none
-   has fewer than" or "at least".
+   has fewer than" or "at least", in any allowed order.
 9. The rules in yard/crane.go and in src/crane.stet allow the same lifts.
 10. A bay that's accepted is read whole: every container on a stack line and every name on a pickup
-    line, outside a comment, is in the bay that's planned, in the order written.
+    or slot line, outside a comment, is in the bay that's planned, in the order written.
+11. The gate's list has every truck, in the order that the sheet loads them. A truck has the same
+    number on the list, in the instructions and in the drawings.
 
 ## Other rules
 - The rules for stack height, reach and weight in yard/crane.go are the yard's.
 - The crane may move any top container, even one that isn't covering the one due next.
 - The flood's plan is called shortest only once deepening has shown that it is, which can take
   minutes. Until then it's the best plan found.
-- A container that's in no pickup line stays in the bay, and may end up in any stack.
+- A container that's in no pickup or slot line stays in the bay, and may end up in any stack.
 - A truck pulls up beside the stack that it's loaded from, so reach doesn't apply to it.
 - Reach counts stacks sideways. A lift clears any stack in between, however high.
 - A starting stack may break the weight margin, but one above the height limit is refused.
 - A `stack` line with no containers is an empty stack. Several `pickup` lines are joined in order.
-- A missing pickup line is reported only if the bay has no other mistake. A file that's cut off
-  after its first `pickup` word can't be told from a shorter order, and is planned as one.
+- A truck is loaded as soon as its turn allows and its container is on top, ahead of any extra lift.
+  Whenever several could be, the lowest number is next.
+- A slot with no names still counts: the bay needs no pickup line, and the next slot has to be later.
+- A bay with neither a pickup nor a slot line is told "there's no pickup line", and only if it has no
+  other mistake. A file that's cut off after its first `pickup` word or slot time can't be told from
+  a shorter order, and is planned as one.
+- A slot line's time is checked before its names.
 - A `#` and a digit after a word are reported ahead of that line's other mistakes. Only ASCII white
   space parts words, so a no-break space before the `#` counts as a word.
 - Names are case-sensitive, in visible ASCII without `:` or `#`. Weights have up to three decimals.
