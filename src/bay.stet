@@ -1,16 +1,24 @@
-// A bay as the yard planner describes it: the crane, the stacks and the pickup order.
+// A bay as the yard planner describes it: the crane, the stacks and the trucks.
 import ./crane { Crane, Kilograms }
 
 type Tonnes = Decimal(3)  // Its units are kilograms.
 
 pub data Container { name: Text, weight: Kilograms }
 
-// Only `parse` makes one, so each pickup names a container that's in the bay.
+// When a truck may come. Its `turn` is the number of trucks that have to be served before it, so
+// the trucks of a time slot share one. A truck on a pickup line has a turn to itself, and no
+// `slot`.
+pub data Booking { turn: Size, slot: Text? }
+
+// Only `parse` makes one, so each pickup names a container that's in the bay. Trucks are numbered
+// from 0, as their containers are written.
 pub type Bay {
   pub readonly crane: Crane,
   pub readonly stacks: List<List<Container>>,  // each from the ground up
-  pub readonly pickups: List<Text>,
+  pub readonly pickups: List<Text>,            // each truck's container
+  pub readonly bookings: List<Booking>,        // and when it may come
 }
+  claim @bookings.size == @pickups.size and are_in_turns(@bookings)
   claim has_unique_names(@stacks)
   claim every stack in @stacks { stack.size <= @crane.height }
 
@@ -27,6 +35,14 @@ pub spec fn has_unique_names(stacks: [List<Container>]) -> Bool {
   }
 }
 
+// The trucks of a turn are numbered one after another, and the turn has the first one's number.
+pub spec fn are_in_turns(bookings: [Booking]) -> Bool {
+  every truck, booking in bookings {
+    booking.turn <= truck
+      and every earlier in booking.turn..truck { bookings[earlier].turn == booking.turn }
+  }
+}
+
 pub data Mistake { line: Int?, message: Text }
 
 // What the lines so far have said. Stacks and pickups keep the number of their line.
@@ -36,7 +52,9 @@ type Draft {
   stacks: List<List<Container>> = [],
   stack_lines: List<Int> = [],
   pickups: Map<Text, Int> = Map(),
+  bookings: List<Booking> = [],
   has_pickup_line: Bool = false,
+  last_slot: Text? = none,
 }
   claim has_unique_names(@stacks)
   claim every stack in @stacks, container in stack { @names.has(container.name) }
@@ -50,6 +68,11 @@ fn parse_tonnes(text: Str) -> Kilograms? { Kilograms.of((try Tonnes.read(text)).
 fn parse_count(text: Str) -> Int? {
   count = try text.to_int()
   if count >= 1 { count } else { none }
+}
+
+// HH:MM, which goes on past midnight for a night shift. Such times sort as their text does.
+fn is_time(word: Str) -> Bool {
+  word.bytes is ['0'..='4', '0'..='9', ':', '0'..='5', '0'..='9'] and word < "48"
 }
 
 fn parse_container(word: Str, line: Int) -> Container {
@@ -96,16 +119,34 @@ fn Draft.add_stack(edit self, words: [Str], line: Int) {
   @stack_lines.push(line)
 }
 
-fn Draft.add_pickups(edit self, names: [Str], line: Int) {
-  claim if succeeds {
-    @has_pickup_line and @pickups.keys() == (old @pickups).keys() + names
-  }
+fn Draft.add_trucks(edit self, names: [Str], slot: Text?, line: Int) {
+  claim if succeeds { @pickups.keys() == (old @pickups).keys() + names }
 
-  @has_pickup_line = true
+  first = @bookings.size
   for name in names {
     if @pickups.has(name) { fail Mistake { line, message: "{name} is picked up twice" } }
     @pickups[name] = line
+    @bookings.push(Booking { turn: if slot is none { @bookings.size } else { first }, slot })
   }
+}
+
+fn Draft.add_pickups(edit self, names: [Str], line: Int) {
+  @has_pickup_line = true
+  @add_trucks(names, none, line)
+}
+
+fn Draft.add_slot(edit self, words: [Str], line: Int) {
+  if words.is_empty() or not is_time(words[0]) {
+    fail Mistake { line, message: "slot takes a time first, as in slot 08:30 A B" }
+  }
+
+  time: Text = words[0]
+  if @last_slot is some(last) and time <= last {
+    fail Mistake { line, message: "slot {time} isn't later than slot {last}" }
+  }
+
+  @last_slot = time
+  @add_trucks(words[1..], time, line)
 }
 
 fn Draft.add_line(edit self, words: [Str], line: Int) {
@@ -117,9 +158,10 @@ fn Draft.add_line(edit self, words: [Str], line: Int) {
     "capacity" | "margin" => @set_limit(keyword, parse_tonnes(value), "a weight in tonnes", line)
     "stack" => @add_stack(rest, line)
     "pickup" => @add_pickups(rest, line)
+    "slot" => @add_slot(rest, line)
     else => fail Mistake {
       line,
-      message: "expected height, reach, capacity, margin, stack or pickup, but found {keyword}",
+      message: "expected height, reach, capacity, margin, stack, pickup or slot, but found {keyword}",
     }
   }
 }
@@ -145,7 +187,7 @@ fn Draft.finish(self) -> Bay {
     if not @names.has(name) { fail Mistake { line, message: "{name} isn't in any stack" } }
   }
 
-  if not @has_pickup_line {
+  if not @has_pickup_line and @last_slot is none {
     fail Mistake { line: none, message: "there's no pickup line" }
   }
 
@@ -156,7 +198,7 @@ fn Draft.finish(self) -> Bay {
     margin: @limits.get("margin"),
   }
 
-  Bay { crane, stacks: @stacks, pickups: @pickups.keys() }
+  Bay { crane, stacks: @stacks, pickups: @pickups.keys(), bookings: @bookings }
 }
 
 // The drawings write `B #1` for a truck, so after a word, that's more likely a slip than a comment.

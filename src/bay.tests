@@ -37,7 +37,7 @@ test "a bad limit is refused" {
   expect mistake_in("margin " + each("", "-1", "1.0005", "heavy", "99999999999999999"))
     == "1: margin takes a weight in tonnes"
   expect mistake_in("\nwidth 2")
-    == "2: expected height, reach, capacity, margin, stack or pickup, but found width"
+    == "2: expected height, reach, capacity, margin, stack, pickup or slot, but found width"
 }
 
 test "a bad stack is refused" {
@@ -55,10 +55,77 @@ test "a bad pickup is refused" {
   expect mistake_in("height 2\nstack A:1\npickup A\npickup A") == "4: A is picked up twice"
 }
 
+test "a slot's trucks share a turn, and a pickup line's have one each" {
+  bay = parse("""
+    height 6
+    stack A:1 B:1 C:1 D:1 E:1 F:1
+    slot 00:00 A B  # the night shift
+    pickup C D
+    slot 24:30
+    slot 47:59 F E
+    """)
+
+  expect bay.pickups == ["A", "B", "C", "D", "F", "E"]
+  expect bay.bookings.map(booking => booking.turn) == [0, 0, 2, 3, 4, 4]
+  expect bay.bookings.map(booking => booking.slot else "-")
+    == ["00:00", "00:00", "-", "-", "47:59", "47:59"]
+}
+
+test "a bay with a slot line needs no pickup line" {
+  expect parse("height 1\nstack A:1\nslot 08:00").pickups == []
+}
+
+const bad_time = "slot takes a time first, as in slot 08:30 A B"
+
+test "a slot's time is HH:MM, from 00:00 to 47:59" {
+  for hours in 0..100 {
+    for minutes in [0, 9, 59, 60, 99] {
+      expect mistake_in("height 1\nstack\nslot {hours.zero_pad(2)}:{minutes.zero_pad(2)}")
+        == if hours < 48 and minutes < 60 { "none" } else { "3: {bad_time}" }
+    }
+  }
+
+  for time in ["", "A", "A 08:00", "8:00", "08:0", "008:00", "08:000", "0800", "08.00", "+8:00"] {
+    expect mistake_in("slot {time}") == "1: {bad_time}"
+  }
+
+  expect mistake_in("slot " + each("-1:00", "08:+1", "08:00A", "08: 00", "٨:00", "# 08:00"))
+    == "1: {bad_time}"
+}
+
+test "a slot has to be later than the one before, even if that has no trucks" {
+  time = each("00:00", "08:59", "09:30")
+  expect mistake_in("slot 09:30\npickup\nslot {time}")
+    == "3: slot {time} isn't later than slot 09:30"
+  expect mistake_in("slot 08:00\nslot 10:00\nslot 09:00")
+    == "3: slot 09:00 isn't later than slot 10:00"
+}
+
+test "a slot's names are checked as a pickup line's are, after its time" {
+  stacks = "height 2\nstack A:1 B:1"
+  expect mistake_in("{stacks}\nslot 08:00 A a") == "3: a isn't in any stack"
+  expect mistake_in("{stacks}\nslot 08:00 A B A") == "3: A is picked up twice"
+  expect mistake_in("{stacks}\n{each("pickup", "slot 08:00")} A\n{each("pickup", "slot 08:01")} A")
+    == "4: A is picked up twice"
+  expect mistake_in("{stacks}\nslot 8:00 A A") == "3: {bad_time}"
+  expect mistake_in("{stacks}\nslot 08:00 A\nslot 08:00 A")
+    == "4: slot 08:00 isn't later than slot 08:00"
+}
+
 const numbered_comment = "a comment can't start with # and a digit; put a space after the #"
 
 test "a # and a digit are refused ahead of the line's other mistakes, but not an earlier line's" {
-  line = each("height ", "height 2", "width 2 ", "stack A", "stack ", "pickup ", "\u{a0}")
+  line = each(
+    "height ",
+    "height 2",
+    "width 2 ",
+    "stack A",
+    "stack ",
+    "pickup ",
+    "slot ",
+    "slot 08:00 A ",
+    "\u{a0}",
+  )
   expect mistake_in("{line}#{each(0..10)}\nstack A") == "1: {numbered_comment}"
   expect mistake_in("stack A\n{line}#1") == "1: A needs a weight in tonnes, as in A:24.5"
 }
@@ -68,7 +135,7 @@ test "a weight reads back as it's shown" (weight: Kilograms) {
 }
 
 test "a damaged file is read or refused, and never panics" (position: u8, damage: Char) {
-  text = "height 2\nreach 1\nmargin 2.5\nstack A:1 B:2.5\nstack\npickup A B # two"
+  text = "height 2\nreach 1\nmargin 2.5\nstack A:1 B:2.5\nstack\nstack C:1\npickup A B # two\nslot 08:00 C"
   at = Int(position) % text.size
   _ = mistake_in("{text[..at]}{damage}{text[at + 1..]}")
 }
@@ -77,12 +144,18 @@ test "a damaged file is read or refused, and never panics" (position: u8, damage
 data Written {
   stacks: List<List<Container>> = [],
   pickups: List<Text> = [],
+  bookings: List<Booking> = [],
   lines: List<List<Text>> = [],
+}
+
+// Slot and pickup lines are of one kind, since their order matters.
+fn kind_of(words: [Text]) -> Text? {
+  if words.first() == "slot" { "pickup" } else { words.first() }
 }
 
 // Puts the line somewhere after the last one of its kind, so that the kinds are mixed.
 fn Written.add_line(edit self, edit rng: random.Rng, take words: List<Text>) {
-  last = @lines.find_last_where(line => line.first() == words.first()) else -1
+  last = @lines.find_last_where(line => kind_of(line) == kind_of(words)) else -1
   @lines.insert(rng.between(last + 1, @lines.size), words)
 }
 
@@ -100,9 +173,19 @@ fn written_bay(edit rng: random.Rng) -> Written {
   }
 
   rng.shuffle(edit names)
-  for _ in 0..rng.between(1, 3) {
+  for hour in 0..rng.between(1, 4) {
     due = names.split_off(rng.between(0, names.size))
-    written.add_line(edit rng, ["pickup"] + due)
+    first = written.pickups.size
+    if rng.chance(0.5) {
+      written.add_line(edit rng, ["pickup"] + due)
+      for at in 0..due.size {
+        written.bookings.push(Booking { turn: first + at, slot: none })
+      }
+    } else {
+      written.add_line(edit rng, ["slot", "2{hour}:30"] + due)
+      written.bookings.grow_by(due.size, Booking { turn: first, slot: "2{hour}:30" })
+    }
+
     written.pickups.append(due)
   }
 
@@ -139,6 +222,7 @@ test "every word that's written is read, or a number among them is refused" (see
   } else {
     bay = parse(text)
     expect bay.stacks == written.stacks and bay.pickups == written.pickups
+    expect bay.bookings == written.bookings
     expect bay.crane == Crane { height: 3, reach: 2, capacity: 30_000, margin: 500 }
   }
 }
@@ -147,16 +231,19 @@ test "a file that has lost lines is read only if it still has each kind that it 
   var rng = random.new(seed)
   whole = written_bay(edit rng).lines
   lines = whole[..rng.between(0, whole.size)].filter(_ => rng.chance(0.9))
-  due = lines.filter(line => line.first() == "pickup").flat_map(line => copy line[1..])
+  due = lines.filter(line => kind_of(line) == "pickup").flat_map(line => {
+    copy line[if line[0] == "slot" { 2 } else { 1 }..]
+  })
+
   text = lines.map(line => line.join(" ")).join("\n")
 
   missing = ["height", "stack", "pickup"].first_where(kind => {
-    not lines.any(line => line.first() == kind)
+    not lines.any(line => kind_of(line) == kind)
   })
 
   if missing is some(kind) {
     expect mistake_in(text) == "0: there's no {kind} line"
-  } else if due.all(name => text.contains(" {name}:")) {
+  } else if due.all(name => lines.any(line => line.has("{name}:1"))) {
     expect parse(text).pickups == due
   } else {
     expect mistake_in(text).ends_with(" isn't in any stack")

@@ -167,6 +167,18 @@ test "a pickup line with no names gets a plan of no lifts" with scenarios {
   })
 }
 
+test "a bad slot is refused" with scenarios {
+  with_tool(() => {
+    stacks = "height 2\nstack A:10 B:10\nstack\n"
+    expect run_command("", input: "{stacks}slot A B\n")
+      == refusal("line 4: slot takes a time first, as in slot 08:30 A B")
+    expect run_command("", input: "{stacks}slot 08:30 A\npickup B\nslot 08:00 A\n")
+      == refusal("line 6: slot 08:00 isn't later than slot 08:30")
+    expect run_command("", input: "{stacks}pickup B\nslot 08:00 A B\n")
+      == refusal("line 5: B is picked up twice")
+  })
+}
+
 test "a reader that goes away ends the tool with 141" with scenarios {
   with_tool(() => {
     process = start_command("bay")
