@@ -43,6 +43,22 @@ pub spec fn are_in_turns(bookings: [Booking]) -> Bool {
   }
 }
 
+// Each truck's number, by the name of its container.
+pub fn Bay.trucks_by_name(self) -> Map<Text, Size> {
+  claim every truck, name in @pickups { result.get(name) == truck }
+  claim every name, truck in result { truck < @pickups.size and @pickups[truck] == name }
+
+  var trucks = Map<Text, Size>()
+  for truck, name in @pickups {
+    invariant every earlier in 0..truck { trucks.get(@pickups[earlier]) == earlier }
+    invariant every known, earlier in trucks { earlier < truck and @pickups[earlier] == known }
+
+    trucks[name] = truck
+  }
+
+  trucks
+}
+
 pub data Mistake { line: Int?, message: Text }
 
 // What the lines so far have said. Stacks and pickups keep the number of their line.

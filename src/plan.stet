@@ -2,22 +2,48 @@
 import ./bay { Bay, Container }
 import ./crane { Crane, CraneRules, Lift, Ruling }
 
-// Lifts the top container of stack `from` to stack `to`, or to the next truck if that's none.
+// Lifts the top container of stack `from` to stack `to`, or to its truck if that's none.
 pub data Move { from: Size, to: Size? }
 
 pub type Stacks = List<List<Container>>
 
 pub type Fault = no_such_lift(Move) | wrong_container(Move) | refused(Move, Ruling) | truck_unserved
 
-pub type Plan { pub readonly bay: Bay, pub readonly moves: List<Move> }
+pub type Plan {
+  pub readonly bay: Bay,
+  pub readonly moves: List<Move>,
+  pub readonly order: List<Size>,  // the trucks, in the order that the moves load them
+}
   claim is_plan(@bay, @moves)
+  claim are_trucks_for(@order, loaded(@bay.stacks, @moves), @bay)
 
-// What it means for moves to be a plan for a bay. The containers that leave are the ones that the
-// trucks came for, in order.
+// What it means for moves to be a plan for a bay.
 pub spec fn is_plan(bay: Bay, moves: [Move]) -> Bool {
   (every at, move in moves {
     is_legal(bay.crane, stacks_after(bay.stacks, moves[..at]), move)
-  }) and loaded(bay.stacks, moves) == bay.pickups
+  }) and is_allowed_order(bay, loaded(bay.stacks, moves))
+}
+
+// The containers leave as they're written, except that those of one turn may change places.
+pub spec fn is_allowed_order(bay: Bay, names: [Text]) -> Bool {
+  names.size == bay.pickups.size and is_allowed_so_far(bay, names)
+}
+
+spec fn is_allowed_so_far(bay: Bay, names: [Text]) -> Bool {
+  names.all_distinct(name => name) and every place, name in names { may_leave(bay, name, place) }
+}
+
+// The container's truck has the same turn as the one that's written in this place.
+pub spec fn may_leave(bay: Bay, name: Text, place: Int) -> Bool {
+  0 <= place < bay.pickups.size and any truck in 0..bay.pickups.size {
+    bay.pickups[truck] == name and bay.bookings[truck].turn == bay.bookings[place].turn
+  }
+}
+
+pub spec fn are_trucks_for(order: [Size], names: [Text], bay: Bay) -> Bool {
+  order.size == names.size and every place, truck in order {
+    truck < bay.pickups.size and bay.pickups[truck] == names[place]
+  }
 }
 
 pub spec fn extra_lifts_in(moves: [Move]) -> Int { moves.count(move => move.to is not none) }
@@ -127,15 +153,25 @@ pub fn Plan.replay(bay: Bay, moves: [Move]) -> Plan {
     }
   }
 
-  var stacks = copy bay.stacks, served = 0
+  var stacks = copy bay.stacks, waiting = bay.trucks_by_name(), order = List<Size>()
   for at, move in moves {
     invariant stacks == stacks_after(bay.stacks, moves[..at])
     invariant every earlier in 0..at {
       is_legal(bay.crane, stacks_after(bay.stacks, moves[..earlier]), moves[earlier])
     }
 
-    invariant 0 <= served <= bay.pickups.size
-    invariant loaded(bay.stacks, moves[..at]) == bay.pickups[..served]
+    invariant order.size <= bay.pickups.size
+    invariant are_trucks_for(order, loaded(bay.stacks, moves[..at]), bay)
+    invariant is_allowed_so_far(bay, loaded(bay.stacks, moves[..at]))
+    invariant every name, truck in waiting {
+      truck < bay.pickups.size
+        and bay.pickups[truck] == name
+        and not loaded(bay.stacks, moves[..at]).has(name)
+    }
+
+    invariant every name in bay.pickups {
+      waiting.has(name) or loaded(bay.stacks, moves[..at]).has(name)
+    }
 
     lift = lift_for(stacks, move) else fail Fault.no_such_lift(move)
     ruling = CraneRules.check(bay.crane, lift)
@@ -144,13 +180,17 @@ pub fn Plan.replay(bay: Bay, moves: [Move]) -> Plan {
     container = apply(edit stacks, move)
     if move.to is none {
       proof loaded_grows(bay.stacks, moves, at + 1)
-      if bay.pickups.get(served) != container.name { fail Fault.wrong_container(move) }
-      served += 1
+      truck = waiting.swap_remove(container.name) else fail Fault.wrong_container(move)
+      if bay.bookings.get(order.size)?.turn != bay.bookings[truck].turn {
+        fail Fault.wrong_container(move)
+      }
+
+      order.push(truck)
     }
   }
 
-  if served < bay.pickups.size { fail Fault.truck_unserved }
-  Plan { bay, moves }
+  if order.size < bay.pickups.size { fail Fault.truck_unserved }
+  Plan { bay, moves, order }
 }
 
 // The lifts that don't load a truck.

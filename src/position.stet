@@ -64,14 +64,8 @@ pub fn Position.new(bay: Bay) -> Position {
   claim is_start(result.state(), bay)
 
   trucks = bay.pickups.size
-  var due_of = Map<Text, Size>(), stacks = List<List<Slot>>()
-  for due, name in bay.pickups {
-    invariant every earlier in 0..due { due_of.get(bay.pickups[earlier]) == earlier }
-    invariant every known, earlier in due_of { earlier < due and bay.pickups[earlier] == known }
-
-    due_of[name] = due
-  }
-
+  due_of = bay.trucks_by_name()
+  var stacks = List<List<Slot>>()
   for at, containers in bay.stacks {
     invariant stand_for(stacks, bay.stacks[..at], bay.pickups)
 

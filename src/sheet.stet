@@ -1,6 +1,6 @@
-// The crane driver's sheet: each lift in words, and a drawing of the bay after it. Stacks, tiers
-// and trucks are numbered from 1 here.
-import ./bay { Container }
+// The crane driver's sheet: each lift in words, and a drawing of the bay after it. If the plan has
+// slots, a list for the gate comes first. Stacks, tiers and trucks are numbered from 1 here.
+import ./bay { Bay, Container }
 import ./plan { Move, Plan, Stacks, loaded, stacks_after }
 
 const legend =
@@ -124,7 +124,8 @@ fn Layout.draw(self, stacks: Stacks, last_move: Move?) -> Text {
   drawing + "{indent} +{"-".repeat(numbers.size)}\n{indent}  {numbers.trim_end()}\n"
 }
 
-fn instruction(move: Move, container: Container, truck: Int) -> Text {
+// `truck` is the next to be served, if any is left.
+fn instruction(move: Move, container: Container, truck: Size?) -> Text {
   // The driver is told which container to take from where, and where it goes, in that order.
   spec source = " from stack " + signed_decimal(move.from + 1)
   claim if move.to is some(to) {
@@ -132,15 +133,28 @@ fn instruction(move: Move, container: Container, truck: Int) -> Text {
       and result.ends_with(source + " to stack " + signed_decimal(to + 1))
   } else {
     result.starts_with("load " + container.name + " (")
-      and result.ends_with(source + " onto truck " + signed_decimal(truck))
+      and truck is some(number)
+      and result.ends_with(source + " onto truck " + signed_decimal(number + 1))
   }
 
   what = "{container.name} ({bay.tonnes_text(container.weight)}) from stack {move.from + 1}"
   if move.to is some(to) {
     "move {what} to stack {to + 1}"
   } else {
-    "load {what} onto truck {truck}"
+    number = truck else panic("a plan has a truck for each load")
+    "load {what} onto truck {number + 1}"
   }
+}
+
+fn call_for(bay: Bay, truck: Size) -> Text {
+  slot = if bay.bookings[truck].slot is some(time) { ", slot {time}" } else { "" }
+  "  truck {truck + 1} for {bay.pickups[truck]}{slot}\n"
+}
+
+fn gate_list(plan: Plan) -> Text {
+  var list = "Call the trucks in this order\n"
+  for truck in plan.order { list.add(call_for(plan.bay, truck)) }
+  list
 }
 
 // Passes the sheet on a piece at a time, since a large bay's is too long to hold.
@@ -158,26 +172,33 @@ pub fn write<E>(checked: Plan, add: fn(Str) fails E) {
       and every stack in drawn { stack.size <= layout.tiers }
   }
 
-  // Each instruction names its move, the container that it lifts, and the truck that's next.
+  // Each instruction names its move and the container that it lifts. If that's loaded, it goes on
+  // its own truck, which is the next that the gate calls.
   claim before instruction(move, container, truck) {
     lifts = instruction.calls.size
     checked.moves.get(lifts) == move
       and bay_after(checked, lifts).get(move.from)?.last() == container
-      and truck == loaded(checked.bay.stacks, checked.moves[..lifts]).size + 1
+      and truck == checked.order.get(loaded(checked.bay.stacks, checked.moves[..lifts]).size)
+      and if move.to is none {
+        truck is some(number) and checked.bay.pickups.get(number) == container.name
+      }
   }
 
+  if checked.bay.bookings.any(booking => booking.slot is not none) { add("{gate_list(checked)}\n") }
+
   layout = Layout.new(checked)
-  var stacks = copy checked.bay.stacks, truck = 1
+  var stacks = copy checked.bay.stacks, served = 0
   add("{legend}\n\nStarting bay\n{layout.draw(stacks, none)}")
 
   for at, move in checked.moves {
     invariant stacks == bay_after(checked, at)
-    invariant truck == loaded(checked.bay.stacks, checked.moves[..at]).size + 1
+    invariant served == loaded(checked.bay.stacks, checked.moves[..at]).size
     invariant Layout.draw.calls.size == at + 1 and instruction.calls.size == at
 
     container = plan.apply(edit stacks, move)
+    truck = checked.order.get(served)
     add("\nLift {at + 1} of {checked.moves.size}: {instruction(move, container, truck)}\n")
     add(layout.draw(stacks, move))
-    if move.to is none { truck += 1 }
+    if move.to is none { served += 1 }
   }
 }

@@ -42,6 +42,28 @@ test "each lift is followed by the bay as it then is" {
     """
 }
 
+test "the gate's list comes first, and trucks keep their numbers whenever they're called" {
+  text = "height 4\nstack D:1 C:1 A:1 B:1\nslot 08:00 A B\npickup C\nslot 08:15\nslot 08:30 D"
+  sheet = sheet_for(text, List.filled(4, Move { from: 0, to: none }))
+  expect sheet.starts_with("""
+    Call the trucks in this order
+      truck 2 for B, slot 08:00
+      truck 1 for A, slot 08:00
+      truck 3 for C
+      truck 4 for D, slot 08:30
+
+    {legend}
+    """)
+
+  expect sheet.contains("Lift 1 of 4: load B (1 t) from stack 1 onto truck 2\n")
+}
+
+test "there's no list for the gate if no slot has a truck" {
+  moves = [Move { from: 0, to: none }]
+  text = "height 1\nstack A:1\npickup A"
+  expect sheet_for("{text}\nslot 08:00", moves) == sheet_for(text, moves)
+}
+
 test "an empty bay is just the ground" {
   expect sheet_for("height 1\nstack\nstack\npickup", [])
     .ends_with("bay\n    +--------\n       1   2\n")
@@ -83,7 +105,17 @@ fn wandering_plan(seed: Int) -> Plan {
     }
   }
 
-  Plan.replay(bay.parse("height 99\n{lines}\npickup {names.join(" ")}"), moves)
+  // The names are cut into lines, and a slot's are written in any order.
+  var due = "pickup"
+  for hour in 10..40 {
+    rest = names.split_off(rng.between(0, names.size))
+    is_slot = seed % 3 != 0 and rng.chance(0.7)
+    if is_slot { rng.shuffle(edit names) }
+    due.add("\n{if is_slot { "slot {hour}:00" } else { "pickup" }} {names.join(" ")}")
+    names = rest
+  }
+
+  Plan.replay(bay.parse("height 99\n{lines}\n{due}\npickup {names.join(" ")}"), moves)
 }
 
 // Reads a drawing as a driver would, by its columns. Each stack is its marks from the ground up,
@@ -107,9 +139,10 @@ fn read_drawing(lines: [Str], width: Size) -> List<List<Text>> {
 test "any plan's drawings read back as the bay after each lift" (seed: Int) {
   wandering = wandering_plan(seed)
   pickups = wandering.bay.pickups
-  var sheet = "", trucks = 0
+  var sheet = "", calls: List<Text> = ["Call the trucks in this order"]
   write(wandering, piece => sheet.add(piece))
-  parts = sheet.split_text("\n\n").list()[1..].map(part => part.lines())
+  (head, some(drawings)) = sheet.cut_text("{legend}\n\n") else panic("a sheet has the legend")
+  parts = drawings.split_text("\n\n").map(part => part.lines())
   expect parts.size == wandering.moves.size + 1
 
   var stacks = wandering.bay.stacks.map(stack => stack.map(container => container.name))
@@ -118,12 +151,15 @@ test "any plan's drawings read back as the bay after each lift" (seed: Int) {
     move = wandering.moves.get(lifts - 1)
     if move is some(Move { from, to }) {
       name = stacks[from].pop() else panic("the plan replays")
-      if to is some(at) { stacks[at].push(name) } else { trucks += 1 }
+      if to is some(at) { stacks[at].push(name) }
       what = "{name} (1 t) from stack {from + 1}"
       words = if to is some(at) {
         "move {what} to stack {at + 1}"
       } else {
-        "load {what} onto truck {trucks}"
+        truck = pickups.find(name) else panic("only what's wanted is loaded")
+        slot = wandering.bay.bookings[truck].slot.map(time => ", slot {time}") else ""
+        calls.push("  truck {truck + 1} for {name}{slot}")
+        "load {what} onto truck {truck + 1}"
       }
 
       heading = "Lift {lifts} of {wandering.moves.size}: {words}"
@@ -143,4 +179,7 @@ test "any plan's drawings read back as the bay after each lift" (seed: Int) {
       expect marks == expected
     }
   }
+
+  has_slots = calls.any(call => call.contains(", slot "))
+  expect head == if has_slots { "{calls.join("\n")}\n\n" } else { "" }
 }
