@@ -27,7 +27,7 @@ data Node { position: Position, key: List<u8>, shifts: List<Shift>, rank: Rank }
 
 fn Aim.rank_shift(self, position: Position, shift: Shift) -> Rank {
   blockers = bound.blockers_after(position, shift)
-  is_detour = Int(position.soonest(shift.from) != position.served)
+  is_detour = Int(position.soonest(shift.from) > position.served)
 
   // The best place is on a container that's due just after it, and failing that, just before it.
   gap = (position.soonest(shift.to) - position.top(shift.from).due).abs()
@@ -41,7 +41,7 @@ fn Aim.rank_position(self, position: Position, needed: Int) -> Rank {
   var cover = 0, room = 0
   for at, stack in position.stacks {
     room += position.soonest(at)
-    cover += stack.count(slot => slot.soonest == position.served)
+    cover += stack.count(slot => slot.soonest <= position.served)
   }
 
   match self {

@@ -44,6 +44,11 @@ test "it agrees with the old planner" (seed: Int) {
   expect fewest(small) == made_up.old_fewest(small)
 }
 
+test "it agrees with the old planner's best order" (seed: Int) {
+  slotted = made_up.slotted_bay(seed)
+  expect fewest(slotted) == made_up.old_fewest(slotted)
+}
+
 test "it finds as short a plan when its memory runs out" (seed: Int) {
   small = made_up.sized_bay(seed, 3, 4, 6)
   expected = made_up.old_fewest(small) else return

@@ -10,13 +10,21 @@ fn extra_lifts(problem: Bay, shifts: [Shift]) -> Int {
   Plan.replay(problem, position.moves_for(problem, shifts)).extra_lifts()
 }
 
-test "it agrees with the old planner" (seed: Int) {
-  small = made_up.sized_bay(seed, 3, 3, 7, limits: each("", "reach 1", "margin 0"), trucks: 4)
+fn expect_old_count(small: Bay) {
   found = finish(small)
   match made_up.old_fewest(small) {
     some(fewest) => expect found is :plan(shifts) and extra_lifts(small, shifts) == fewest
     none => expect found == :no_plan
   }
+}
+
+test "it agrees with the old planner" (seed: Int) {
+  limits = each("", "reach 1", "margin 0")
+  expect_old_count(made_up.sized_bay(seed, 3, 3, 7, limits, trucks: 4))
+}
+
+test "it agrees with the old planner's best order" (seed: Int) {
+  expect_old_count(made_up.slotted_bay(seed))
 }
 
 test "a bay that needs no digging takes no shift and no memory" {

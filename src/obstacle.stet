@@ -13,14 +13,24 @@ pub type Obstacle =
   | too_heavy(Container)  // It's wanted, or on top of one that is, and the crane can't lift it.
   | no_room(Container)    // It's wanted, and the other stacks can't hold what's on top of it.
 
-// A container is first uncovered by the time that its truck comes. All that's still in the bay then
-// has to be in the other stacks, apart from the container itself and those beneath it.
-fn has_room(bay: Bay, containers: Int, due: Size, tier: Size) -> Bool {
+// Whether a container can be uncovered once this many trucks have gone. All that's still in the bay
+// then has to be in the other stacks, apart from the container itself and those beneath it.
+fn has_room(bay: Bay, containers: Int, gone: Size, tier: Size) -> Bool {
   proved require bay.crane.height >= 1
-  claim result == (containers - due <= tier + 1 + (bay.stacks.size - 1) * bay.crane.height)
+  claim result == (containers - gone <= tier + 1 + (bay.stacks.size - 1) * bay.crane.height)
 
-  elsewhere = containers - due - (tier + 1)
+  elsewhere = containers - gone - (tier + 1)
   elsewhere.ceil_div(bay.crane.height) < bay.stacks.size
+}
+
+// For each truck, the most that can be served before it, which is when it's the last of its turn.
+fn most_ahead(bay: Bay) -> List<Size> {
+  var ahead: List<Size> = List.filled_by(bay.bookings.size, truck => truck)
+  for truck in reverse 1..ahead.size {
+    if bay.bookings[truck].turn < truck { ahead[truck - 1] = ahead[truck] }
+  }
+
+  ahead
 }
 
 pub fn find(bay: Bay) -> Obstacle? {
@@ -29,6 +39,7 @@ pub fn find(bay: Bay) -> Obstacle? {
 
   start = Position.new(bay)
   containers = bay.stacks.sum(stack => stack.size)
+  ahead = most_ahead(bay)
   for from, stack in start.stacks {
     for tier, slot in stack {
       // Neither it nor anything beneath it is wanted, so it never has to move.
@@ -41,7 +52,7 @@ pub fn find(bay: Bay) -> Obstacle? {
         return :too_heavy(container)
       }
 
-      if slot.due < start.trucks and not has_room(bay, containers, slot.due, tier) {
+      if slot.truck < start.trucks and not has_room(bay, containers, ahead[slot.truck], tier) {
         proof crowded_bay(bay, start.state(), from, tier)
         return :no_room(container)
       }

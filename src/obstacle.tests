@@ -15,6 +15,13 @@ test "there has to be room for what's on top, once the earlier trucks have gone"
   expect obstacle_in("{stacks}\npickup B A") is none
 }
 
+test "a container in a slot has room if it would as the slot's last" {
+  stacks = "stack A:1 X:1 Y:1\nstack C:1 B:1 D:1"
+  expect obstacle_in("{stacks}\nslot 08:00 A B D") is none
+  expect obstacle_in("{stacks}\nslot 08:00 A D\npickup B") is some(:no_room(buried))
+    and buried.name == "A"
+}
+
 test "a huge height limit leaves room" {
   expect find(bay.parse("height {Int.max_value()}\nstack A:1 X:1\nstack\nstack\npickup A")) is none
 }
@@ -22,4 +29,9 @@ test "a huge height limit leaves room" {
 test "the old planner finds no plan for a bay with an obstacle" (seed: Int) {
   small = made_up.small_bay(seed)
   if find(small) is not none { expect made_up.old_fewest(small) is none }
+}
+
+test "nor does it in any order that the slots allow" (seed: Int) {
+  slotted = made_up.slotted_bay(seed)
+  if find(slotted) is not none { expect made_up.old_fewest(slotted) is none }
 }

@@ -9,8 +9,7 @@ fn solve_within(problem: Bay, readings: Int) -> Outcome {
   })
 }
 
-test "given time, it agrees with the old planner" (seed: Int) {
-  small = made_up.small_bay(seed)
+fn expect_old_count(small: Bay) {
   outcome = solve(small, () => false)
   match made_up.old_fewest(small) {
     some(fewest) => expect outcome is :shortest(plan) and plan.extra_lifts() == fewest
@@ -18,8 +17,15 @@ test "given time, it agrees with the old planner" (seed: Int) {
   }
 }
 
-test "whenever time runs out, what it says is true" (seed: Int) {
-  small = made_up.small_bay(seed)
+test "given time, it agrees with the old planner" (seed: Int) {
+  expect_old_count(made_up.small_bay(seed))
+}
+
+test "with slots, it finds the old planner's least count over every order" (seed: Int) {
+  expect_old_count(made_up.slotted_bay(seed))
+}
+
+fn expect_true_verdicts(small: Bay) {
   fewest = made_up.old_fewest(small)
   for readings in [0, 1, 2, 4, 8, 16, 32, 64, 128, 256, 512, 1024, 2048] {
     match solve_within(small, readings) {
@@ -29,6 +35,14 @@ test "whenever time runs out, what it says is true" (seed: Int) {
       :undecided(at_least) => if fewest is some(n) { expect at_least <= n }
     }
   }
+}
+
+test "whenever time runs out, what it says is true" (seed: Int) {
+  expect_true_verdicts(made_up.small_bay(seed))
+}
+
+test "whenever time runs out, what it says is true of every order" (seed: Int) {
+  expect_true_verdicts(made_up.slotted_bay(seed))
 }
 
 test "more time takes a hard bay from no plan, to an unproved one, to the shortest" {

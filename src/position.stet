@@ -8,9 +8,10 @@ import ./plan { Move }
 import ./puzzle { State }
 import ./solutions
 
-// A container where it stands. `due` is its truck's place in the pickup order, or the number of
-// trucks if it stays in the bay. `soonest` is the least `due` from here down to the ground.
-pub data Slot { due: Size, soonest: Size, weight: Kilograms }
+// A container where it stands. `due` is its truck's turn, so it may leave once that many trucks
+// have been served. If it stays in the bay, `truck` and `due` are the number of trucks. `soonest`
+// is the least `due` from here down to the ground.
+pub data Slot { truck: Size, due: Size, soonest: Size, weight: Kilograms }
 
 // An extra lift, from one stack to another.
 pub data Shift { from: Size, to: Size }
@@ -54,9 +55,9 @@ pub spec fn is_start(state: State, bay: Bay) -> Bool {
 // A blocker stands above a container that's due before it, so it needs an extra lift.
 pub fn Slot.is_blocker(self) -> Bool { @soonest < @due }
 
-fn slot_on(stack: [Slot], due: Size, weight: Kilograms) -> Slot {
+fn slot_on(stack: [Slot], truck: Size, due: Size, weight: Kilograms) -> Slot {
   soonest = if stack.last() is some(top) { min(top.soonest, due) } else { due }
-  Slot { due, soonest, weight }
+  Slot { truck, due, soonest, weight }
 }
 
 // The bay before any lift, even one to a truck.
@@ -64,7 +65,7 @@ pub fn Position.new(bay: Bay) -> Position {
   claim is_start(result.state(), bay)
 
   trucks = bay.pickups.size
-  due_of = bay.trucks_by_name()
+  truck_of = bay.trucks_by_name()
   var stacks = List<List<Slot>>()
   for at, containers in bay.stacks {
     invariant stand_for(stacks, bay.stacks[..at], bay.pickups)
@@ -74,7 +75,9 @@ pub fn Position.new(bay: Bay) -> Position {
       invariant stack.size == tier and puzzle.is_stacked(stack)
       invariant every below in 0..tier { stack[below].stands_for(containers[below], bay.pickups) }
 
-      stack.push(slot_on(stack, due_of.get(container.name) else trucks, container.weight))
+      truck = truck_of.get(container.name) else trucks
+      due = bay.bookings.get(truck)?.turn else trucks
+      stack.push(slot_on(stack, truck, due, container.weight))
     }
 
     stacks.push(stack)
@@ -133,32 +136,30 @@ pub fn Position.shift(edit self, shift: Shift) {
   }
 
   lifted = @stacks[shift.from].pop() else panic("nothing is lifted from an empty stack")
-  placed = slot_on(@stacks[shift.to], lifted.due, lifted.weight)
+  placed = slot_on(@stacks[shift.to], lifted.truck, lifted.due, lifted.weight)
   @stacks[shift.to].push(placed)
   @blockers += Int(placed.is_blocker()) - Int(lifted.is_blocker())
 }
 
-// Loads the next truck if its container is free and Go allows it, and returns that move.
-fn Position.load_truck(edit self, crane: Crane) -> Move? {
-  spec before = (old self).state()
-  claim if result is some(move) {
-    before.can_load(crane, move.from) and @state() == before.loaded(move.from)
-  } else {
-    @state() == before and before.loads_no_truck(crane)
-  }
+// Whether a stack's top container is for a truck whose turn has come.
+fn Position.is_due(self, stack: Size) -> Bool {
+  @stacks[stack].last() is some(top) and top.due <= @served < @trucks
+}
 
+// Loads a stack's top container if it's due and Go allows it.
+fn Position.load_truck(edit self, crane: Crane, from: Size) -> Bool {
+  spec before = (old self).state()
+  claim result == before.can_load(crane, from)
+  claim @state() == if result { before.loaded(from) } else { before }
   claim is_as_good(@state(), before, crane) and stays_in_bay(@state(), before)
 
-  if @is_done() { return none }
-  from = try @stacks.find_where(stack => stack.last()?.due == @served)
-  move = Move { from, to: none }
-  if not @is_allowed(crane, move) { return none }
+  if not @is_due(from) or not @is_allowed(crane, Move { from, to: none }) { return false }
 
   proof puzzle.loading_keeps_valid(@state(), from)
   proof loading_is_free(@state(), crane, from)
   _ = @stacks[from].pop()
   @served += 1
-  move
+  true
 }
 
 // The two need just as many extra lifts.
@@ -170,11 +171,23 @@ pub spec fn is_as_good(state: State, other: State, crane: Crane) -> Bool {
 
 // Loads every truck that can be loaded now. Waiting would never save a lift, since the rules never
 // refuse one because a container has gone (see proofs/loading.stet).
-pub fn Position.load_trucks(edit self, crane: Crane, on_move: fn(Move)) {
+pub fn Position.load_trucks(edit self, crane: Crane) {
   claim is_as_good(@state(), (old self).state(), crane) and @state().loads_no_truck(crane)
   claim stays_in_bay(@state(), (old self).state())
 
-  while @load_truck(crane) is some(move) { on_move(move) }
+  // Each turn starts from the left. The rest of a slot's trucks are found by going on round the
+  // stacks, since starting again for each would take a huge slot far past the time limit.
+  var from = 0, unchecked = @stacks.size
+  while unchecked > 0 and not @is_done() {
+    starts_turn = @stacks[from].last()?.due == @served
+    if @load_truck(crane, from) {
+      unchecked = @stacks.size
+      if starts_turn { from = 0 }
+    } else {
+      unchecked -= 1
+      from = if from + 1 == @stacks.size { 0 } else { from + 1 }
+    }
+  }
 }
 
 // Where the searches start: the bay once the trucks that need no digging have gone.
@@ -185,7 +198,7 @@ pub fn Position.ready(bay: Bay) -> Position {
   var start = Position.new(bay)
   spec before = start.state()
   proof start_belongs(before, bay)
-  start.load_trucks(bay.crane, _ => {})
+  start.load_trucks(bay.crane)
   proof solutions.start_speaks_for(bay, before, start.state())
   start
 }
@@ -199,7 +212,7 @@ pub fn Position.after(self, crane: Crane, shift: Shift) -> Position {
   var next = copy self
   next.shift(shift)
   proof shifting_stays(@state(), shift.from, shift.to)
-  next.load_trucks(crane, _ => {})
+  next.load_trucks(crane)
   next
 }
 
@@ -215,22 +228,39 @@ pub fn Position.key(self) -> List<u8> {
     for tier, slot in stack {
       invariant key == before + slots_key(stack[..tier], @trucks)
 
-      leb128.put(edit key, u64(slot.due))
-      if slot.due == @trucks { leb128.put(edit key, u64(slot.weight)) }
+      leb128.put(edit key, u64(slot.truck))
+      if slot.truck == @trucks { leb128.put(edit key, u64(slot.weight)) }
     }
   }
 
   key
 }
 
+// Loads the same trucks as load_trucks, in the sheet's order: the lowest number that can go is
+// next.
+fn Position.load_in_order(edit self, crane: Crane, edit moves: List<Move>) {
+  loop {
+    var next: Size? = none
+    for from in 0..@stacks.size {
+      if not @is_due(from) { continue }
+      if next is some(other) and @top(other).truck < @top(from).truck { continue }
+      next = from
+    }
+
+    from = next else return
+    if not @load_truck(crane, from) { return }
+    moves.push(Move { from, to: none })
+  }
+}
+
 // Spells out a search's shifts as a plan's moves, with those that load the trucks.
 pub fn moves_for(bay: Bay, shifts: [Shift]) -> List<Move> {
   var position = Position.new(bay), moves = List<Move>()
-  position.load_trucks(bay.crane, move => moves.push(move))
+  position.load_in_order(bay.crane, edit moves)
   for shift in shifts {
     position.shift(shift)
     moves.push(shift.as_move())
-    position.load_trucks(bay.crane, move => moves.push(move))
+    position.load_in_order(bay.crane, edit moves)
   }
 
   moves

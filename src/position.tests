@@ -24,6 +24,21 @@ test "trucks are loaded as soon as their containers are free" {
     == [(0, none), (0, 1), (0, none), (1, none)]
 }
 
+test "a container doesn't block another of its slot" {
+  expect position_of("stack A:1 B:1 C:1\nslot 08:00 A B\npickup C").blockers == 1
+}
+
+test "of the trucks that could be loaded, the lowest number is next" {
+  // C has to go before A, which is then ahead of D. E has to wait for the whole slot.
+  text = "height 2\nstack E:1\nstack D:1\nstack A:1 C:1\nstack B:1\nslot 08:00 A B C D\npickup E"
+  expect moves_for(bay.parse(text), []).map(move => move.from) == [3, 2, 2, 1, 0]
+}
+
+test "the searches load all of a slot that's free, wherever its containers are" {
+  text = "height 2\nstack D:1\nstack B:1\nstack E:1 A:1\nstack C:1\npickup A\nslot 08:00 B C"
+  expect Position.ready(bay.parse("{text}\nslot 08:30 E D")).is_done()
+}
+
 test "a truck isn't loaded if Go refuses" {
   expect moves_for(bay.parse("height 1\ncapacity 5\nstack A:6\npickup A"), []) == []
 }

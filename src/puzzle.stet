@@ -41,7 +41,7 @@ pub spec fn State.shifted(self, from: Int, to: Int) -> State {
 }
 
 pub spec fn State.can_load(self, crane: Crane, from: Int) -> Bool {
-  @has_top(from) and @top(from).due == @served < @trucks and crane.can_lift(@top(from).weight)
+  @has_top(from) and @top(from).due <= @served < @trucks and crane.can_lift(@top(from).weight)
 }
 
 pub spec fn State.can_shift(self, crane: Crane, from: Int, to: Int) -> Bool {
