@@ -141,10 +141,7 @@ pub fn Position.shift(edit self, shift: Shift) {
   @blockers += Int(placed.is_blocker()) - Int(lifted.is_blocker())
 }
 
-// Whether a stack's top container is for a truck whose turn has come.
-fn Position.is_due(self, stack: Size) -> Bool {
-  @stacks[stack].last() is some(top) and top.due <= @served < @trucks
-}
+fn is_due(stack: [Slot], served: Size) -> Bool { stack.last() is some(top) and top.due <= served }
 
 // Loads a stack's top container if it's due and Go allows it.
 fn Position.load_truck(edit self, crane: Crane, from: Size) -> Bool {
@@ -153,7 +150,8 @@ fn Position.load_truck(edit self, crane: Crane, from: Size) -> Bool {
   claim @state() == if result { before.loaded(from) } else { before }
   claim is_as_good(@state(), before, crane) and stays_in_bay(@state(), before)
 
-  if not @is_due(from) or not @is_allowed(crane, Move { from, to: none }) { return false }
+  if not is_due(@stacks[from], @served) or @is_done() { return false }
+  if not @is_allowed(crane, Move { from, to: none }) { return false }
 
   proof puzzle.loading_keeps_valid(@state(), from)
   proof loading_is_free(@state(), crane, from)
@@ -175,17 +173,23 @@ pub fn Position.load_trucks(edit self, crane: Crane) {
   claim is_as_good(@state(), (old self).state(), crane) and @state().loads_no_truck(crane)
   claim stays_in_bay(@state(), (old self).state())
 
-  // Each turn starts from the left. The rest of a slot's trucks are found by going on round the
-  // stacks, since starting again for each would take a huge slot far past the time limit.
-  var from = 0, unchecked = @stacks.size
-  while unchecked > 0 and not @is_done() {
-    starts_turn = @stacks[from].last()?.due == @served
+  // Each turn starts from the left. The rest of a slot's trucks are found in one sweep, since
+  // starting again for each would take a huge slot far past the time limit.
+  var start = 0, must_go_back = false
+  while not @is_done() {
+    offset = @stacks[start..].find_where(stack => is_due(stack, @served)) else {
+      if not must_go_back { return }
+      (start, must_go_back) = (0, false)
+      continue
+    }
+
+    from = start + offset
+    starts_turn = @top(from).due == @served
     if @load_truck(crane, from) {
-      unchecked = @stacks.size
-      if starts_turn { from = 0 }
+      start = if starts_turn { 0 } else { from }
+      must_go_back = start > 0
     } else {
-      unchecked -= 1
-      from = if from + 1 == @stacks.size { 0 } else { from + 1 }
+      start = from + 1
     }
   }
 }
@@ -237,19 +241,17 @@ pub fn Position.key(self) -> List<u8> {
 }
 
 // Loads the same trucks as load_trucks, in the sheet's order: the lowest number that can go is
-// next.
+// next. Trucks are numbered turn by turn, so if the lowest that's on top has to wait, so do the
+// others.
 fn Position.load_in_order(edit self, crane: Crane, edit moves: List<Move>) {
-  loop {
-    var next: Size? = none
-    for from in 0..@stacks.size {
-      if not @is_due(from) { continue }
-      if next is some(other) and @top(other).truck < @top(from).truck { continue }
-      next = from
-    }
+  var tops = Heap<(Size, Size)>()
+  for from, stack in @stacks {
+    if stack.last() is some(top) { tops.push((top.truck, from), (a, b) => a < b) }
+  }
 
-    from = next else return
-    if not @load_truck(crane, from) { return }
+  while tops.pop((a, b) => a < b) is some((_, from)) and @load_truck(crane, from) {
     moves.push(Move { from, to: none })
+    if @stacks[from].last() is some(top) { tops.push((top.truck, from), (a, b) => a < b) }
   }
 }
 
