@@ -9,21 +9,30 @@ import time
 DEFAULT_SECONDS = 10
 
 
-def made_up_bay(width, height, count):
-    rng = random.Random(1)
+def made_up_bay(width, height, count, seed=1, trucks=None):
+    rng = random.Random(seed)
     weights = {f"C{number}": rng.randint(8, 30) for number in range(count)}
     stacks = [[] for _ in range(width)]
     slots = rng.sample(list(range(width)) * height, count)
     for name, at in zip(weights, slots):
         stacks[at].append(name)
-    return weights, stacks, rng.sample(list(weights), count * 9 // 10)
+    return weights, stacks, rng.sample(list(weights), trucks or count * 9 // 10)
 
 
-def run(limits, weights, stacks, pickups, seconds):
+def slot_time(truck, slot_size):
+    return f"{truck // slot_size:02}:30"
+
+
+def run(limits, weights, stacks, pickups, seconds, slot_size=None):
     """If `seconds` is None, there's no --time, and the limit should be the default."""
     lines = [f"{name} {value}" for name, value in limits.items()]
     lines += ["stack " + " ".join(f"{name}:{weights[name]}" for name in stack) for stack in stacks]
-    lines.append("pickup " + " ".join(pickups))
+    if slot_size:
+        for at in range(0, len(pickups), slot_size):
+            names = " ".join(pickups[at : at + slot_size])
+            lines.append(f"slot {slot_time(at, slot_size)} {names}")
+    else:
+        lines.append("pickup " + " ".join(pickups))
     command = [os.environ["PROGRAM"]] + (["--time", f"{seconds}s"] if seconds else [])
     limit = seconds or DEFAULT_SECONDS
     started = time.monotonic()
@@ -41,39 +50,61 @@ def drawn_stacks(drawing, width):
     return [[row[at] for row in cells if row[at]] for at in range(width)]
 
 
-def replay(sheet, limits, weights, stacks, pickups):
-    verdict, _legend, start, *lifts = [part.splitlines() for part in sheet.split("\n\n")]
+def next_truck(stacks, pickups, loaded, slot_size):
+    """The lowest number whose turn has come and whose container is on top, if there is one."""
+    first = len(loaded) // slot_size * slot_size
+    tops = [stack[-1] for stack in stacks if stack]
+    due = enumerate(pickups[first : first + slot_size], first + 1)
+    return next((truck for truck, name in due if name in tops), None)
+
+
+def replay(sheet, limits, weights, stacks, pickups, slot_size=None):
+    verdict, *parts = [part.splitlines() for part in sheet.split("\n\n")]
+    calls = parts.pop(0) if slot_size else None
+    _legend, start, *lifts = parts
     assert drawn_stacks(start, len(stacks)) == stacks
     loaded = []
     for heading, *drawing in lifts:
+        truck = next_truck(stacks, pickups, loaded, slot_size or 1)
         pattern = r"Lift \d+ of \d+: (move|load) (\w+) \((\d+) t\) from stack (\d+) \w+ \w+ (\d+)"
         verb, name, weight, source, target = re.fullmatch(pattern, heading).groups()
         assert stacks[int(source) - 1].pop() == name and weights[name] == int(weight), heading
         if verb == "load":
-            loaded.append(name)
-            assert len(loaded) == int(target), heading
+            assert int(target) == truck and name == pickups[truck - 1], heading
+            loaded.append(truck - 1)
         else:
+            assert truck is None, heading
             beneath = stacks[int(target) - 1]
             assert 0 < abs(int(target) - int(source)) <= limits["reach"], heading
             assert len(beneath) < limits["height"], heading
             assert all(weights[name] - weights[low] <= limits["margin"] for low in beneath), heading
             beneath.append(name)
         assert drawn_stacks(drawing, len(stacks)) == stacks, heading
-    assert loaded == pickups
-    assert f": {len(lifts) - len(pickups)} extra lifts." in verdict[0]
+    assert len(loaded) == len(pickups)
+    extra = len(lifts) - len(pickups)
+    assert f": {extra} extra lift{'' if extra == 1 else 's'}." in verdict[0]
+    if slot_size:
+        assert calls == ["Call the trucks in this order"] + [
+            f"  truck {at + 1} for {pickups[at]}, slot {slot_time(at, slot_size)}" for at in loaded
+        ]
 
 
-def check_plan(width, height, count, seconds, verdict):
+def check_plan(width, height, count, seconds, verdict, slot_size=None, **choices):
     limits = {"height": height, "reach": 4, "margin": 18}
-    bay = made_up_bay(width, height, count)
-    result = run(limits, *bay, seconds)
+    bay = made_up_bay(width, height, count, **choices)
+    result = run(limits, *bay, seconds, slot_size)
     assert result.returncode == 0 and result.stdout.startswith(verdict), result.stdout[:200]
-    replay(result.stdout, limits, *bay)
+    replay(result.stdout, limits, *bay, slot_size)
 
 
 check_plan(6, 5, 24, 60, "Shortest plan")
 check_plan(30, 8, 170, 5, "Best plan found in time")
 check_plan(30, 8, 170, None, "Best plan found in time")
+check_plan(30, 8, 170, 5, "Best plan found in time", slot_size=4)
+check_plan(30, 8, 170, 60, "Shortest plan", slot_size=170)
+for seed in range(20):
+    for slot_size in (4, 8):
+        check_plan(6, 5, 24, None, "Shortest plan", slot_size, seed=seed, trucks=24)
 
 # Far beyond any real bay, it still stops on time, and doesn't call the bay impossible.
 huge = run({"height": 3, "reach": 2}, *made_up_bay(10_000, 3, 15_000), 1)
@@ -94,3 +125,22 @@ for gap in (100_000, 1_000, 10):
     for at in (0, 50_000, 100_000):
         check_stops(others[:at] + knot + others[at:])
 check_stops([[] for _ in range(100_000)] + knot)
+
+
+def check_huge_slot(stacks, height):
+    """Every N is in one slot with A, which is walled in by containers that can't be lifted."""
+    left, right = ([f"{side}{tier}" for tier in range(height)] for side in "WV")
+    stacks = [left, ["A", "B"], ["C"], right] + stacks
+    names = [name for stack in stacks for name in stack]
+    weights = {name: {"W": 10, "V": 10, "A": 9, "B": 9}.get(name[0], 1) for name in names}
+    due = [name for name in names if name[0] in "AN"]
+    random.Random(1).shuffle(due)
+    limits = {"height": height, "reach": 1, "margin": 0, "capacity": 9}
+    result = run(limits, weights, stacks, due, 1, slot_size=len(due))
+    assert result.returncode == 4, result.stdout[:200] + result.stderr
+
+
+# Nor may a huge slot hold it up, whether its containers are free, covered, or on one another.
+check_huge_slot([[f"N{at}"] for at in range(100_000)], 3)
+check_huge_slot([[f"N{at}", f"X{at}"] for at in range(50_000)], 3)
+check_huge_slot([[f"N{at}_{tier}" for tier in range(300)] + [f"X{at}"] for at in range(300)], 400)

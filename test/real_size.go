@@ -1,6 +1,7 @@
 // Compares the built program, $PROGRAM, with a plain search on bays of real size. real_size.sh runs
-// this. The plain search shares only the Go rules with the program: it has no layers, no passes and
-// no limit on memory, and it may keep a truck waiting.
+// this, and real_slots.sh runs it with the argument "slots". The plain search shares only the Go
+// rules with the program: it has no layers, no passes and no limit on memory, and it may keep a
+// truck waiting.
 package main
 
 import (
@@ -15,22 +16,23 @@ import (
 )
 
 const (
-	bays       = 120
 	maxLayouts = 150_000 // The plain search gives up past this many.
 	impossible = -1
 	gaveUp     = -2
 )
 
-// A container is its truck's place in the pickup order, and those from `trucks` on stay in the bay.
+// A container is its truck's number, and those from `trucks` on stay in the bay. The trucks come in
+// slots of `slotSize`, or on pickup lines if that's 1.
 // A layout is the stacks from the ground up, with a '|' between them.
 type bay struct {
-	crane   yard.Crane
-	weights []int
-	trucks  int
-	layout  string
+	crane    yard.Crane
+	weights  []int
+	trucks   int
+	slotSize int
+	layout   string
 }
 
-func madeUpBay(seed int64) bay {
+func madeUpBay(seed int64, hasSlots bool) bay {
 	rng := rand.New(rand.NewSource(seed))
 	oneOf := func(choices ...int) int { return choices[rng.Intn(len(choices))] }
 	count, width := oneOf(18, 20, 22), oneOf(5, 6, 7)
@@ -51,6 +53,10 @@ func madeUpBay(seed int64) bay {
 		stacks[places[at]%width] += string(rune(container))
 	}
 	b.layout = strings.Join(stacks, "|")
+	b.slotSize = 1
+	if hasSlots {
+		b.slotSize = oneOf(2, 3, 4, 8)
+	}
 	return b
 }
 
@@ -73,9 +79,22 @@ func (b bay) text() string {
 		text += "\n"
 	}
 	for container := range b.trucks {
-		text += fmt.Sprintf("pickup C%d\n", container)
+		if b.slotSize == 1 {
+			text += "\npickup"
+		} else if container%b.slotSize == 0 {
+			text += fmt.Sprintf("\nslot %02d:00", container)
+		}
+		text += fmt.Sprintf(" C%d", container)
 	}
-	return text
+	return text + "\n"
+}
+
+// Which line a container is on. Those that stay come after them all.
+func (b bay) line(container int) int {
+	if container >= b.trucks {
+		return b.trucks
+	}
+	return container / b.slotSize
 }
 
 // Each container that's above one that's due sooner needs an extra lift.
@@ -83,10 +102,10 @@ func (b bay) blockers(stacks []string) (count int) {
 	for _, stack := range stacks {
 		soonest := b.trucks
 		for _, container := range stack {
-			if soonest < min(int(container), b.trucks) {
+			if soonest < b.line(int(container)) {
 				count++
 			}
-			soonest = min(soonest, int(container))
+			soonest = min(soonest, b.line(int(container)))
 		}
 	}
 	return count
@@ -97,7 +116,7 @@ func (b bay) eachMove(stacks []string, served int, visit func([]string, int)) {
 	for from, source := range stacks {
 		for to := yard.Truck; to < len(stacks) && source != ""; to++ {
 			top := source[len(source)-1]
-			if to == from || (to == yard.Truck && int(top) != served) {
+			if to == from || (to == yard.Truck && b.line(int(top)) != b.line(served)) {
 				continue
 			}
 			lift, extra := yard.Lift{Weight: b.weights[top], From: from, To: to}, 0
@@ -178,13 +197,21 @@ func main() {
 		"some stay": 50, "none stay": 15, "beyond the blockers": 40,
 		"impossible with many layouts": 1,
 	}
+	bays, hasSlots := 120, slices.Contains(os.Args, "slots")
+	if hasSlots {
+		bays = 60
+		owed = map[string]int{
+			"impossible": 2, "reach": 25, "margin": 25, "capacity": 1,
+			"some stay": 25, "none stay": 7, "beyond the blockers": 10,
+		}
+	}
 	note := func(kind string, applies bool) {
 		if applies {
 			owed[kind]--
 		}
 	}
 	for seed := range int64(bays) {
-		b := madeUpBay(seed)
+		b := madeUpBay(seed, hasSlots)
 		fewest, layouts := b.search()
 		if fewest == gaveUp {
 			continue

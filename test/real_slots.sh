@@ -1,0 +1,7 @@
+#!/bin/sh
+# Compares the built program, $PROGRAM, with a plain search on bays of 18 to 22 containers,
+# whose trucks come in time slots.
+set -eu
+export GOCACHE="$PWD/go-cache"
+cd "$(dirname "$0")/.."
+go run test/real_size.go slots
