@@ -46,7 +46,7 @@ fn bay_of(
   bay.parse("height {height}\n{limits}\n{lines}\n{due}")
 }
 
-// Every container is wanted, unless there are fewer trucks.
+// Every container is wanted, unless there are fewer trucks. There are no slots by default.
 pub fn sized_bay(
   seed: Int,
   width: Size,
@@ -54,9 +54,10 @@ pub fn sized_bay(
   count: Size,
   limits: Str = "",
   trucks: Size? = none,
+  longest_slot: Size = 0,
 ) -> Bay {
   var rng = random.new(seed)
-  bay_of(edit rng, limits, width, height, count, trucks else count)
+  bay_of(edit rng, limits, width, height, count, trucks else count, longest_slot)
 }
 
 // A bay that's small enough for the old planner, with any mix of the crane's limits.

@@ -35,7 +35,7 @@ fn why_impossible(cause: Obstacle?) -> Text {
       "{container.name} has to move, but the crane can't lift {bay.tonnes_text(container.weight)}"
     some(:no_room(container)) =>
       "the other stacks have no room for what's on top of {container.name}"
-    none => "no sequence of allowed lifts serves every truck"
+    some(:jammed) | none => "no sequence of allowed lifts serves every truck"
   }
 }
 

@@ -382,6 +382,21 @@ test "an impossible bay with slots has no list for the gate" with scenarios {
   })
 }
 
+test "no container is blamed for a jam unless it has no room in any order" with scenarios {
+  with_tool(() => {
+    stacks = "height 2\nstack A:1 X:1\nstack B:1 Y:1\n"
+    expect run_command("--time 0s", input: "{stacks}slot 08:00 A B") == CommandResult {
+      exit_code: 1,
+      stdout: "Impossible: no sequence of allowed lifts serves every truck.\n",
+    }
+
+    expect run_command("--time 0s", input: "{stacks}slot 08:00 A\nslot 08:30 B") == CommandResult {
+      exit_code: 1,
+      stdout: "Impossible: the other stacks have no room for what's on top of A.\n",
+    }
+  })
+}
+
 test "a bad slot is refused" with scenarios {
   with_tool(() => {
     stacks = "height 2\nstack A:10 B:10\nstack\n"

@@ -12,6 +12,7 @@ import ./solutions
 pub type Obstacle =
   | too_heavy(Container)  // It's wanted, or on top of one that is, and the crane can't lift it.
   | no_room(Container)    // It's wanted, and the other stacks can't hold what's on top of it.
+  | jammed                // Each order comes to one with no room, but not always the same one.
 
 // Whether a container can be uncovered once this many trucks have gone. All that's still in the bay
 // then has to be in the other stacks, apart from the container itself and those beneath it.
@@ -31,6 +32,26 @@ fn most_ahead(bay: Bay) -> List<Size> {
   }
 
   ahead
+}
+
+// A container can't leave before its turn, nor before enough others have gone to make room. So the
+// bay is jammed if there's a place in the order that too few of them are ready for.
+fn is_jammed(bay: Bay, start: Position, containers: Int) -> Bool {
+  if has_room(bay, containers, 0, 0) { return false }
+
+  // This many have to go before one on the ground can be uncovered, and one fewer for each tier up.
+  excess = containers - 1 - (bay.stacks.size - 1) * bay.crane.height
+  var earliest = List<Int>()
+  for stack in start.stacks {
+    for tier, slot in stack { earliest.push(max(slot.due, excess - tier)) }
+  }
+
+  earliest.sort()
+  for gone in 0..start.trucks {
+    if earliest[gone] > gone { return true }
+  }
+
+  false
 }
 
 pub fn find(bay: Bay) -> Obstacle? {
@@ -59,5 +80,5 @@ pub fn find(bay: Bay) -> Obstacle? {
     }
   }
 
-  none
+  if is_jammed(bay, start, containers) { :jammed } else { none }
 }
