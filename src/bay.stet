@@ -35,6 +35,11 @@ pub spec fn has_unique_names(stacks: [List<Container>]) -> Bool {
   }
 }
 
+// A truck's turn. A container that stays in the bay is counted as due after them all.
+pub spec fn Bay.turn_of(self, truck: Int) -> Int {
+  if 0 <= truck < @bookings.size { @bookings[truck].turn } else { @bookings.size }
+}
+
 // The trucks of a turn are numbered one after another, and the turn has the first one's number.
 pub spec fn are_in_turns(bookings: [Booking]) -> Bool {
   every truck, booking in bookings {
@@ -73,6 +78,7 @@ type Draft {
   last_slot: Text? = none,
 }
   claim has_unique_names(@stacks)
+  claim @bookings.size == @pickups.size and are_in_turns(@bookings)
   claim every stack in @stacks, container in stack { @names.has(container.name) }
 
 pub fn tonnes_text(weight: Kilograms) -> Text {
@@ -137,9 +143,18 @@ fn Draft.add_stack(edit self, words: [Str], line: Int) {
 
 fn Draft.add_trucks(edit self, names: [Str], slot: Text?, line: Int) {
   claim if succeeds { @pickups.keys() == (old @pickups).keys() + names }
+  claim if succeeds {
+    (old @bookings).is_prefix_of(@bookings)
+      and share_a_line(@bookings, old @bookings.size, slot?.bytes)
+  }
 
   first = @bookings.size
-  for name in names {
+  for at, name in names {
+    invariant @pickups.keys() == (old @pickups).keys() + names[..at]
+    invariant @bookings.size == first + at and are_in_turns(@bookings)
+    invariant (old @bookings).is_prefix_of(@bookings)
+      and share_a_line(@bookings, first, slot?.bytes)
+
     if @pickups.has(name) { fail Mistake { line, message: "{name} is picked up twice" } }
     @pickups[name] = line
     @bookings.push(Booking { turn: if slot is none { @bookings.size } else { first }, slot })
@@ -183,8 +198,9 @@ fn Draft.add_line(edit self, words: [Str], line: Int) {
 }
 
 fn Draft.finish(self) -> Bay {
+  claim if succeeds { @has_pickup_line or @last_slot is not none }
   claim if succeeds {
-    result.stacks == @stacks and result.pickups == @pickups.keys()
+    result.stacks == @stacks and result.pickups == @pickups.keys() and result.bookings == @bookings
   }
 
   height = @limits.get("height") else fail Mistake { line: none, message: "there's no height line" }
@@ -229,11 +245,13 @@ fn words_before_comment(text: Str, line: Int) -> List<Str> {
   words
 }
 
+spec fn words_in(line: Str) -> List<List<u8>> { line.bytes.cut('#').0.word_list() }
+
 // For each line that begins with the keyword, the other words before any `#`.
 spec fn listed(lines: [Str], keyword: [u8]) -> List<List<List<u8>>> {
   line = lines.last() else return []
   earlier = listed(lines[..lines.size - 1], keyword)
-  words = line.bytes.cut('#').0.word_list()
+  words = words_in(line)
   if words.size > 0 and words[0] == keyword { earlier + [words[1..]] } else { earlier }
 }
 
@@ -248,8 +266,35 @@ spec fn are_written_in(stacks: [List<Container>], lines: [Str]) -> Bool {
     and every at in 0..stacks.size { is_written_as(stacks[at], written[at]) }
 }
 
+spec fn time_on(line: Str) -> [u8]? {
+  words = words_in(line)
+  if words.size > 1 and words[0] == "slot" { words[1] } else { none }
+}
+
+spec fn pickups_on(line: Str) -> [List<u8>] {
+  words = words_in(line)
+  if words.size > 0 and words[0] == "pickup" { return words[1..] }
+  if time_on(line) is not none { words[2..] } else { [] }
+}
+
 spec fn pickups_in(lines: [Str]) -> List<List<u8>> {
-  listed(lines, "pickup").flat_map(names => names)
+  line = lines.last() else return []
+  pickups_in(lines[..lines.size - 1]) + pickups_on(line)
+}
+
+// The trucks from `first` on are those of a slot line with this time, or else of a pickup line.
+spec fn share_a_line(bookings: [Booking], first: Int, time: [u8]?) -> Bool {
+  0 <= first <= bookings.size and every truck in first..bookings.size {
+    bookings[truck].slot?.bytes == time
+      and bookings[truck].turn == if time is none { truck } else { first }
+  }
+}
+
+spec fn are_booked_in(bookings: [Booking], lines: [Str]) -> Bool {
+  line = lines.last() else return bookings.size == 0
+  first = bookings.size - pickups_on(line).size
+  share_a_line(bookings, first, time_on(line))
+    and are_booked_in(bookings[..first], lines[..lines.size - 1])
 }
 
 pub fn parse(text: Str) -> Bay {
@@ -259,14 +304,21 @@ pub fn parse(text: Str) -> Bay {
   claim if succeeds { are_written_in(result.stacks, written) }
   claim if succeeds { result.pickups == pickups_in(written) }
 
-  // A file that has lost its pickup lines isn't taken to say that no truck is due.
-  claim if succeeds { listed(written, "pickup").size > 0 }
+  // Trucks share a turn only if they're on one slot line, and then they do, and have its time.
+  claim if succeeds { are_booked_in(result.bookings, written) }
+
+  // A file that has lost its pickup and slot lines isn't taken to say that no truck is due.
+  claim if succeeds {
+    listed(written, "pickup").size > 0 or listed(written, "slot").size > 0
+  }
 
   var draft = Draft {}
   lines = text.trim_prefix("\u{feff}").lines()
   for index, line in lines {
     invariant are_written_in(draft.stacks, lines[..index])
     invariant draft.pickups.keys() == pickups_in(lines[..index])
+    invariant are_booked_in(draft.bookings, lines[..index])
+    invariant (draft.last_slot is not none) == (listed(lines[..index], "slot").size > 0)
     invariant draft.has_pickup_line == (listed(lines[..index], "pickup").size > 0)
 
     draft.add_line(words_before_comment(line, index + 1), index + 1)
@@ -274,5 +326,9 @@ pub fn parse(text: Str) -> Bay {
 
   prove lines[..lines.size] == lines
   prove are_written_in(draft.stacks, lines)
+  prove draft.pickups.keys() == pickups_in(lines)
+  prove are_booked_in(draft.bookings, lines)
+  prove draft.has_pickup_line == (listed(lines, "pickup").size > 0)
+  prove (draft.last_slot is not none) == (listed(lines, "slot").size > 0)
   draft.finish()
 }

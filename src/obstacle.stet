@@ -5,7 +5,7 @@ part proofs/obstacle
 import ./bay { Bay, Container }
 import ./crane { Crane, CraneRules, Lift }
 import ./plan
-import ./position { Position }
+import ./position { Position, Slot }
 import ./puzzle { State }
 import ./solutions
 
@@ -26,8 +26,20 @@ fn has_room(bay: Bay, containers: Int, gone: Size, tier: Size) -> Bool {
 
 // For each truck, the most that can be served before it, which is when it's the last of its turn.
 fn most_ahead(bay: Bay) -> List<Size> {
+  claim result.size == bay.pickups.size
+  claim every truck, most in result { truck <= most and bay.turn_of(most + 1) == most + 1 }
+
   var ahead: List<Size> = List.filled_by(bay.bookings.size, truck => truck)
   for truck in reverse 1..ahead.size {
+    invariant ahead.size == bay.pickups.size
+    invariant every other, most in ahead {
+      if other < truck - 1 {
+        most == other
+      } else {
+        other <= most and bay.turn_of(most + 1) == most + 1
+      }
+    }
+
     if bay.bookings[truck].turn < truck { ahead[truck - 1] = ahead[truck] }
   }
 
@@ -37,18 +49,32 @@ fn most_ahead(bay: Bay) -> List<Size> {
 // A container can't leave before its turn, nor before enough others have gone to make room. So the
 // bay is jammed if there's a place in the order that too few of them are ready for.
 fn is_jammed(bay: Bay, start: Position, containers: Int) -> Bool {
+  proved require position.is_start(start.state(), bay), containers == start.state().containers()
+  proved require bay.crane.height >= 1
+  claim if result { plan.has_no_plan(bay) }
+
   if has_room(bay, containers, 0, 0) { return false }
 
   // This many have to go before one on the ground can be uncovered, and one fewer for each tier up.
   excess = containers - 1 - (bay.stacks.size - 1) * bay.crane.height
   var earliest = List<Int>()
-  for stack in start.stacks {
-    for tier, slot in stack { earliest.push(max(slot.due, excess - tier)) }
+  for at, stack in start.stacks {
+    invariant earliest == start.stacks[..at].flat_map(done => earliest_in(done, excess))
+
+    spec before = earliest
+    for tier, slot in stack {
+      invariant earliest == before + earliest_in(stack[..tier], excess)
+
+      earliest.push(max(slot.due, excess - tier))
+    }
   }
 
   earliest.sort()
   for gone in 0..start.trucks {
-    if earliest[gone] > gone { return true }
+    if earliest[gone] > gone {
+      proof jammed_bay(bay, start.state(), excess, earliest, gone)
+      return true
+    }
   }
 
   false
@@ -74,11 +100,11 @@ pub fn find(bay: Bay) -> Obstacle? {
       }
 
       if slot.truck < start.trucks and not has_room(bay, containers, ahead[slot.truck], tier) {
-        proof crowded_bay(bay, start.state(), from, tier)
+        proof crowded_bay(bay, start.state(), from, tier, ahead[slot.truck])
         return :no_room(container)
       }
     }
   }
 
-  if is_jammed(bay, start, containers) { :jammed } else { none }
+  if containers > 0 and is_jammed(bay, start, containers) { :jammed } else { none }
 }

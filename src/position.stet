@@ -1,5 +1,5 @@
 // The bay as the searches see it, part of the way through a plan.
-part proofs/key, proofs/loading
+part proofs/key, proofs/loading, proofs/turns
 
 import leb128
 import ./bay { Bay, Container }
@@ -29,18 +29,19 @@ pub spec fn Position.state(self) -> State {
   State { stacks: @stacks, trucks: @trucks, served: @served }
 }
 
-// The slot has this container's weight, and its place in the pickup order.
-pub spec fn Slot.stands_for(self, container: Container, pickups: [Text]) -> Bool {
+// The slot has this container's weight, its truck, and that truck's turn.
+pub spec fn Slot.stands_for(self, container: Container, bay: Bay) -> Bool {
   @weight == container.weight
-    and @due <= pickups.size
-    and every due, name in pickups { (name == container.name) == (due == @due) }
+    and @truck <= bay.pickups.size
+    and @due == bay.turn_of(@truck)
+    and every truck, name in bay.pickups { (name == container.name) == (truck == @truck) }
 }
 
-pub spec fn stand_for(slots: [List<Slot>], stacks: [List<Container>], pickups: [Text]) -> Bool {
+pub spec fn stand_for(slots: [List<Slot>], stacks: [List<Container>], bay: Bay) -> Bool {
   slots.size == stacks.size
     and (every at in 0..slots.size { slots[at].size == stacks[at].size })
     and every at in 0..slots.size, tier in 0..slots[at].size {
-      slots[at][tier].stands_for(stacks[at][tier], pickups)
+      slots[at][tier].stands_for(stacks[at][tier], bay)
     }
 }
 
@@ -49,7 +50,7 @@ pub spec fn is_start(state: State, bay: Bay) -> Bool {
   state.is_valid()
     and state.served == 0
     and state.trucks == bay.pickups.size
-    and stand_for(state.stacks, bay.stacks, bay.pickups)
+    and stand_for(state.stacks, bay.stacks, bay)
 }
 
 // A blocker stands above a container that's due before it, so it needs an extra lift.
@@ -68,12 +69,12 @@ pub fn Position.new(bay: Bay) -> Position {
   truck_of = bay.trucks_by_name()
   var stacks = List<List<Slot>>()
   for at, containers in bay.stacks {
-    invariant stand_for(stacks, bay.stacks[..at], bay.pickups)
+    invariant stand_for(stacks, bay.stacks[..at], bay)
 
     var stack = List<Slot>()
     for tier, container in containers {
       invariant stack.size == tier and puzzle.is_stacked(stack)
-      invariant every below in 0..tier { stack[below].stands_for(containers[below], bay.pickups) }
+      invariant every below in 0..tier { stack[below].stands_for(containers[below], bay) }
 
       truck = truck_of.get(container.name) else trucks
       due = bay.bookings.get(truck)?.turn else trucks
@@ -83,22 +84,9 @@ pub fn Position.new(bay: Bay) -> Position {
     stacks.push(stack)
   }
 
-  proof dues_are_unique(State { stacks, trucks, served: 0 }, bay)
+  proof start_keeps_turns(State { stacks, trucks, served: 0 }, bay)
   blockers = stacks.sum(stack => stack.count(slot => slot.is_blocker()))
   Position { stacks, trucks, served: 0, blockers }
-}
-
-proof fn dues_are_unique(state: State, bay: Bay) {
-  require state.trucks == bay.pickups.size, stand_for(state.stacks, bay.stacks, bay.pickups)
-  claim state.has_unique_dues()
-  claim every stack in state.stacks, slot in stack { slot.due <= state.trucks }
-
-  // A slot that's wanted has the name that its truck asked for, and no two share a name.
-  prove every at in 0..state.stacks.size, tier in 0..state.stacks[at].size {
-    if state.stacks[at][tier].due < state.trucks {
-      bay.pickups[state.stacks[at][tier].due] == bay.stacks[at][tier].name
-    }
-  }
 }
 
 pub fn Position.is_done(self) -> Bool { @served == @trucks }
@@ -177,6 +165,10 @@ pub fn Position.load_trucks(edit self, crane: Crane) {
   // starting again for each would take a huge slot far past the time limit.
   var start = 0, must_go_back = false
   while not @is_done() {
+    invariant is_as_good(@state(), (old self).state(), crane)
+    invariant stays_in_bay(@state(), (old self).state())
+    invariant must_go_back or every passed in 0..start { not @state().can_load(crane, passed) }
+
     offset = @stacks[start..].find_where(stack => is_due(stack, @served)) else {
       if not must_go_back { return }
       (start, must_go_back) = (0, false)

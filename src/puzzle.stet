@@ -146,20 +146,51 @@ pub spec fn is_stacked(stack: [Slot]) -> Bool {
   }
 }
 
-pub spec fn State.has_unique_dues(self) -> Bool {
-  every at in 0..@stacks.size, tier in 0..@stacks[at].size, other in 0..@stacks.size, other_tier in 0..@stacks[other].size {
-    if @stacks[at][tier].due == @stacks[other][other_tier].due < @trucks {
-      at == other and tier == other_tier
-    }
-  }
+pub spec fn State.due_before(self, turn: Int) -> Int {
+  @stacks.sum(stack => stack.count(slot => slot.due < turn))
+}
+
+// All that's due before this turn will have left by the time that it comes.
+pub spec fn State.keeps_turn(self, turn: Int) -> Bool {
+  opaque
+  @served + @due_before(turn) <= max(turn, @served)
 }
 
 // What's true of every state that moves can lead to, whatever the crane.
 pub spec fn State.is_valid(self) -> Bool {
   0 <= @served <= @trucks
     and (every stack in @stacks { is_stacked(stack) })
-    and (every stack in @stacks, slot in stack { @served <= slot.due <= @trucks })
-    and @has_unique_dues()
+    and (every stack in @stacks, slot in stack { slot.due <= @trucks and @keeps_turn(slot.due) })
+    and @keeps_turn(@trucks)
+}
+
+// A turn can't have come while the bay holds a container that's due before it.
+pub proof fn turn_waits(state: State, turn: Int, at: Int, tier: Int) {
+  require state.is_valid(), state.keeps_turn(turn)
+  require 0 <= at < state.stacks.size, 0 <= tier < state.stacks[at].size
+  claim if state.stacks[at][tier].soonest < turn { state.served < turn }
+
+  stack = state.stacks[at]
+  soonest_is_least(stack, tier)
+  count_range(stack, slot => slot.due < turn)
+  sum_without(state.stacks, at, other => other.count(slot => slot.due < turn))
+  unfold state.keeps_turn(turn)
+}
+
+pub proof fn shifting_keeps_turn(state: State, from: Int, to: Int, turn: Int) {
+  require state.has_top(from), 0 <= to < state.stacks.size
+  claim state.shifted(from, to).keeps_turn(turn) == state.keeps_turn(turn)
+
+  prove state.shifted(from, to).due_before(turn) == state.due_before(turn)
+}
+
+pub proof fn loading_keeps_turn(state: State, from: Int, turn: Int) {
+  require state.has_top(from), state.top(from).due <= state.served, state.keeps_turn(turn)
+  claim state.loaded(from).keeps_turn(turn)
+
+  next = state.loaded(from)
+  prove next.due_before(turn) == state.due_before(turn) - Int(state.top(from).due < turn)
+  prove next.due_before(turn) >= 0
 }
 
 // Those that are in the bay, and those that have left.
@@ -176,6 +207,11 @@ pub proof fn shifting_keeps_valid(state: State, from: Int, to: Int) {
   claim next.is_valid() and next.containers() == state.containers()
   claim next.blockers()
     == state.blockers() + Int(next.top(to).is_blocker()) - Int(state.top(from).is_blocker())
+
+  shifting_keeps_turn(state, from, to, state.trucks)
+  prove every stack in state.stacks, slot in stack { next.keeps_turn(slot.due) } by {
+    shifting_keeps_turn(state, from, to, slot.due)
+  }
 }
 
 pub proof fn shifting_back(state: State, from: Int, to: Int) {
@@ -184,11 +220,15 @@ pub proof fn shifting_back(state: State, from: Int, to: Int) {
 }
 
 pub proof fn loading_keeps_valid(state: State, from: Int) {
-  require state.is_valid(), state.has_top(from), state.top(from).due == state.served < state.trucks
+  require state.is_valid(), state.has_top(from), state.top(from).due <= state.served < state.trucks
   claim state.loaded(from).is_valid() and state.loaded(from).containers() == state.containers()
   claim state.loaded(from).blockers() == state.blockers()
 
-  soonest_is_least(state.stacks[from], state.stacks[from].size - 1)
+  turn_waits(state, state.top(from).due, from, state.stacks[from].size - 1)
+  loading_keeps_turn(state, from, state.trucks)
+  prove every stack in state.stacks, slot in stack { state.loaded(from).keeps_turn(slot.due) } by {
+    loading_keeps_turn(state, from, slot.due)
+  }
 }
 
 pub proof fn soonest_is_least(stack: [Slot], tier: Int) {

@@ -147,11 +147,23 @@ fn instruction(move: Move, container: Container, truck: Size?) -> Text {
 }
 
 fn call_for(bay: Bay, truck: Size) -> Text {
+  spec call = "  truck " + signed_decimal(truck + 1) + " for "
+  claim truck < bay.pickups.size
+    and result
+      == call
+        + bay.pickups[truck]
+        + if bay.bookings[truck].slot is some(time) { ", slot " + time + "\n" } else { "\n" }
+
   slot = if bay.bookings[truck].slot is some(time) { ", slot {time}" } else { "" }
   "  truck {truck + 1} for {bay.pickups[truck]}{slot}\n"
 }
 
 fn gate_list(plan: Plan) -> Text {
+  // It has a line for each truck, in the order that they're loaded.
+  claim result
+    == "Call the trucks in this order\n"
+      + plan.order.flat_map(truck => call_for(plan.bay, truck).bytes)
+
   var list = "Call the trucks in this order\n"
   for truck in plan.order { list.add(call_for(plan.bay, truck)) }
   list
@@ -182,6 +194,12 @@ pub fn write<E>(checked: Plan, add: fn(Str) fails E) {
       and if move.to is none {
         truck is some(number) and checked.bay.pickups.get(number) == container.name
       }
+  }
+
+  // The gate gets this plan's list, just if a slot has a truck.
+  claim before gate_list(listed) { listed == checked }
+  claim if succeeds {
+    gate_list.calls.size == Int(checked.bay.bookings.any(booking => booking.slot is not none))
   }
 
   if checked.bay.bookings.any(booking => booking.slot is not none) { add("{gate_list(checked)}\n") }

@@ -53,7 +53,7 @@ pub proof fn rules_out_the_bay(bay: Bay, start: State) {
 proof fn rest_solves(bay: Bay, moves: [Move], at: Int, state: State) {
   require is_plan(bay, moves), 0 <= at <= moves.size
   require state.trucks == bay.pickups.size, state.served == loaded(bay.stacks, moves[..at]).size
-  require stand_for(state.stacks, stacks_after(bay.stacks, moves[..at]), bay.pickups)
+  require stand_for(state.stacks, stacks_after(bay.stacks, moves[..at]), bay)
   decreases moves.size - at
   claim state.is_solvable(bay.crane, extra_lifts_in(moves[at..]))
 
@@ -61,29 +61,25 @@ proof fn rest_solves(bay: Bay, moves: [Move], at: Int, state: State) {
 
   move = moves[at]
   stacks = stacks_after(bay.stacks, moves[..at])
-  follows_move(state, stacks, bay.pickups, bay.crane, move)
+  follows_move(state, stacks, bay, bay.crane, move)
   if move.to is some(to) {
     rest_solves(bay, moves, at + 1, state.shifted(move.from, to))
   } else {
     plan.loaded_grows(bay.stacks, moves, at + 1)
+    prove plan.may_leave(bay, stacks[move.from][stacks[move.from].size - 1].name, state.served)
+    prove state.can_load(bay.crane, move.from)
     rest_solves(bay, moves, at + 1, state.loaded(move.from))
   }
 }
 
-proof fn follows_move(
-  state: State,
-  stacks: [List<Container>],
-  pickups: [Text],
-  crane: Crane,
-  move: Move,
-) {
-  require stand_for(state.stacks, stacks, pickups), plan.is_legal(crane, stacks, move)
+proof fn follows_move(state: State, stacks: [List<Container>], bay: Bay, crane: Crane, move: Move) {
+  require stand_for(state.stacks, stacks, bay), plan.is_legal(crane, stacks, move)
   claim state.has_top(move.from)
   claim if move.to is some(to) {
     state.can_shift(crane, move.from, to)
-      and stand_for(state.shifted(move.from, to).stacks, plan.moved(stacks, move), pickups)
+      and stand_for(state.shifted(move.from, to).stacks, plan.moved(stacks, move), bay)
   } else {
     crane.can_lift(state.top(move.from).weight)
-      and stand_for(state.loaded(move.from).stacks, plan.moved(stacks, move), pickups)
+      and stand_for(state.loaded(move.from).stacks, plan.moved(stacks, move), bay)
   }
 }

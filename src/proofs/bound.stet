@@ -104,16 +104,21 @@ proof fn done_has_no_blockers(state: State) {
 
   prove every at in 0..state.stacks.size, tier in 0..state.stacks[at].size {
     state.stacks[at][tier].soonest == state.trucks
+  } by {
+    puzzle.turn_waits(state, state.trucks, at, tier)
   }
 }
 
-// The next truck isn't for any container in a blocked layer.
+// No container in a blocked layer is due yet.
 proof fn layer_waits(state: State, layer: [Int], at: Int) {
   require state.is_valid(), is_blocked_layer(state, layer), 0 <= at < layer.size
   claim state.served < slot_at(state, layer, at).due
 
-  prove every other in 0..layer.size { state.served <= slot_at(state, layer, other).soonest } by {
-    puzzle.soonest_is_least(state.stacks[other], layer[other] - 1)
+  due = slot_at(state, layer, at).due
+  prove every other in 0..layer.size {
+    if slot_at(state, layer, other).soonest < due { state.served < due }
+  } by {
+    puzzle.turn_waits(state, due, other, layer[other] - 1)
   }
 }
 

@@ -2,7 +2,7 @@
 part of position
 
 spec fn slot_key(slot: Slot, trucks: Int) -> List<u8> {
-  leb128.encoding(slot.due) + if slot.due == trucks { leb128.encoding(slot.weight) } else { [] }
+  leb128.encoding(slot.truck) + if slot.truck == trucks { leb128.encoding(slot.weight) } else { [] }
 }
 
 spec fn slots_key(stack: [Slot], trucks: Int) -> List<u8> {
@@ -22,15 +22,17 @@ pub spec fn key_of(state: State) -> List<u8> {
   stacks_key(state.stacks, state.trucks)
 }
 
-// If a truck wants it, it weighs what the bay says that that truck's container does.
+// It's due at its truck's turn. If a truck wants it, it weighs what the bay says that that truck's
+// container does.
 spec fn is_from(slot: Slot, bay: Bay) -> Bool {
-  slot.due == bay.pickups.size or weighs(bay, slot.due, slot.weight)
+  slot.due == bay.turn_of(slot.truck)
+    and (slot.truck == bay.pickups.size or weighs(bay, slot.truck, slot.weight))
 }
 
-spec fn weighs(bay: Bay, due: Int, weight: Int) -> Bool {
+spec fn weighs(bay: Bay, truck: Int, weight: Int) -> Bool {
   opaque
-  0 <= due < bay.pickups.size and any at in 0..bay.stacks.size, tier in 0..bay.stacks[at].size {
-    bay.stacks[at][tier].name == bay.pickups[due] and bay.stacks[at][tier].weight == weight
+  0 <= truck < bay.pickups.size and any at in 0..bay.stacks.size, tier in 0..bay.stacks[at].size {
+    bay.stacks[at][tier].name == bay.pickups[truck] and bay.stacks[at][tier].weight == weight
   }
 }
 
@@ -125,17 +127,17 @@ proof fn same_slot(one: Slot, rest: [u8], other: Slot, other_rest: [u8], bay: Ba
   require slot_key(one, trucks) + rest == slot_key(other, trucks) + other_rest
   require is_from(one, bay), is_from(other, bay)
 
-  claim one.due == other.due and one.weight == other.weight and rest == other_rest
+  claim one.truck == other.truck and one.weight == other.weight and rest == other_rest
 
-  tail = if one.due == trucks { leb128.encoding(one.weight) + rest } else { rest }
-  other_tail = if other.due == trucks {
+  tail = if one.truck == trucks { leb128.encoding(one.weight) + rest } else { rest }
+  other_tail = if other.truck == trucks {
     leb128.encoding(other.weight) + other_rest
   } else {
     other_rest
   }
 
-  same_number(one.due, tail, other.due, other_tail)
-  if one.due == trucks { same_number(one.weight, rest, other.weight, other_rest) }
+  same_number(one.truck, tail, other.truck, other_tail)
+  if one.truck == trucks { same_number(one.weight, rest, other.weight, other_rest) }
 }
 
 proof fn same_number(one: Int, rest: [u8], other: Int, other_rest: [u8]) {

@@ -18,7 +18,9 @@ proof fn loading_is_free(state: State, crane: Crane, from: Int) {
 // The same containers, though `soonest` may differ.
 spec fn is_alike(one: [Slot], other: [Slot]) -> Bool {
   one.size == other.size and every tier in 0..one.size {
-    one[tier].due == other[tier].due and one[tier].weight == other[tier].weight
+    one[tier].truck == other[tier].truck
+      and one[tier].due == other[tier].due
+      and one[tier].weight == other[tier].weight
   }
 }
 
@@ -29,11 +31,11 @@ proof fn alike_is_equal(one: [Slot], other: [Slot]) {
   prove every tier in 0..one.size { one[tier].soonest == other[tier].soonest }
 }
 
-// `early` has served the next truck, whose container `late` still has at this place.
+// `early` has served one more truck, whose container `late` still has at this place.
 spec fn is_one_ahead(early: State, late: State, at: Int, tier: Int) -> Bool {
   0 <= at < late.stacks.size == early.stacks.size
     and 0 <= tier < late.stacks[at].size
-    and late.stacks[at][tier].due == late.served < late.trucks == early.trucks
+    and late.stacks[at][tier].due <= late.served < late.trucks == early.trucks
     and early.served == late.served + 1
     and is_alike(early.stacks[at], late.stacks[at].without(tier))
     and every other in 0..late.stacks.size {
@@ -44,7 +46,7 @@ spec fn is_one_ahead(early: State, late: State, at: Int, tier: Int) -> Bool {
 proof fn solves_without(early: State, late: State, at: Int, tier: Int, crane: Crane, lifts: Int) {
   require early.is_valid(), late.is_valid(), is_one_ahead(early, late, at, tier)
   require late.is_solvable(crane, lifts)
-  decreases max(lifts + 1, 0)
+  decreases (max(lifts + 1, 0), max(late.trucks - late.served, 0))
   claim early.is_solvable(crane, lifts)
 
   (from, goal) = late.first_move(crane, lifts)
@@ -60,9 +62,25 @@ proof fn solves_without(early: State, late: State, at: Int, tier: Int, crane: Cr
       puzzle.shifting_keeps_valid(early, from, to)
       solves_without(early.shifted(from, to), next, at, tier, crane, lifts - 1)
     }
-  } else {
+  } else if from == at and tier == late.stacks[at].size - 1 {
     catches_up(early, late, at, tier, crane, from)
+  } else {
+    follows_load(early, late, at, tier, crane, from)
+    puzzle.loading_keeps_valid(late, from)
+    puzzle.loading_keeps_valid(early, from)
+    solves_without(early.loaded(from), late.loaded(from), at, tier, crane, lifts)
+    puzzle.solvable_by_loading(early, crane, from, lifts)
   }
+}
+
+// The solution may serve other trucks of the same slot first.
+proof fn follows_load(early: State, late: State, at: Int, tier: Int, crane: Crane, from: Int) {
+  require early.is_valid(), is_one_ahead(early, late, at, tier), late.can_load(crane, from)
+  require from != at or tier != late.stacks[at].size - 1
+  claim early.can_load(crane, from)
+  claim is_one_ahead(early.loaded(from), late.loaded(from), at, tier)
+
+  puzzle.turn_waits(early, early.trucks, from, early.stacks[from].size - 1)
 }
 
 proof fn skips_its_shift(early: State, late: State, from: Int, to: Int) {
@@ -99,7 +117,7 @@ proof fn follows_shift(
 
 proof fn catches_up(early: State, late: State, at: Int, tier: Int, crane: Crane, from: Int) {
   require early.is_valid(), late.is_valid(), is_one_ahead(early, late, at, tier)
-  require late.can_load(crane, from)
+  require late.can_load(crane, from), from == at, tier == late.stacks[at].size - 1
   claim early == late.loaded(from)
 
   next = late.loaded(from)

@@ -1,11 +1,11 @@
 // Why a bay with an obstacle has no plan. Each proof follows a supposed solution, in which the
-// container never leaves its place.
+// containers concerned never leave their places.
 part of obstacle
 
 spec fn is_wanted(state: State, at: Int, tier: Int) -> Bool {
   0 <= at < state.stacks.size
     and 0 <= tier < state.stacks[at].size
-    and state.served <= state.stacks[at][tier].due < state.trucks
+    and state.stacks[at][tier].due < state.trucks
 }
 
 proof fn too_heavy_bay(bay: Bay, start: State, at: Int, tier: Int) {
@@ -32,45 +32,128 @@ proof fn pinned(state: State, crane: Crane, lifts: Int, at: Int, heavy: Int, wan
 
   if not state.is_solvable(crane, lifts) { return }
 
+  puzzle.turn_waits(state, state.trucks, at, wanted)
   (from, goal) = state.first_move(crane, lifts)
   if goal is some(to) {
     puzzle.shifting_keeps_valid(state, from, to)
     pinned(state.shifted(from, to), crane, lifts - 1, at, heavy, wanted)
   } else {
+    puzzle.loading_keeps_valid(state, from)
     pinned(state.loaded(from), crane, lifts, at, heavy, wanted)
   }
 }
 
-proof fn crowded_bay(bay: Bay, start: State, at: Int, tier: Int) {
+proof fn crowded_bay(bay: Bay, start: State, at: Int, tier: Int, ahead: Int) {
   require position.is_start(start, bay), is_wanted(start, at, tier)
-  require bay.stacks.sum(stack => stack.size) - start.stacks[at][tier].due
+  require start.stacks[at][tier].due <= ahead, bay.turn_of(ahead + 1) == ahead + 1
+  require bay.stacks.sum(stack => stack.size) - ahead
     > tier + 1 + (bay.stacks.size - 1) * bay.crane.height
   claim plan.has_no_plan(bay)
 
-  crowded(start, bay.crane, solutions.endless, at, tier)
+  position.start_keeps_turn(start, bay, ahead + 1)
+  crowded(start, bay.crane, solutions.endless, at, tier, ahead)
   solutions.rules_out_the_bay(bay, start)
 }
 
-proof fn crowded(state: State, crane: Crane, lifts: Int, at: Int, tier: Int) {
+// No more than `ahead` trucks can be served while the container is in the bay.
+proof fn crowded(state: State, crane: Crane, lifts: Int, at: Int, tier: Int, ahead: Int) {
   require state.is_valid(), is_wanted(state, at, tier)
+  require state.stacks[at][tier].due <= ahead < state.trucks, state.keeps_turn(ahead + 1)
   require every stack in state.stacks { stack.size <= crane.height }
-  require state.containers() - state.stacks[at][tier].due
-    > tier + 1 + (state.stacks.size - 1) * crane.height
+  require state.containers() - ahead > tier + 1 + (state.stacks.size - 1) * crane.height
   decreases (max(lifts + 1, 0), max(state.trucks - state.served, 0))
   claim not state.is_solvable(crane, lifts)
 
   if not state.is_solvable(crane, lifts) { return }
 
-  // The other stacks can't hold enough for it to be on top.
-  sum_without(state.stacks, at, stack => stack.size)
-  sum_bounds(state.stacks.without(at), stack => stack.size, 0, crane.height)
+  puzzle.turn_waits(state, ahead + 1, at, tier)
+  holds_the_rest(state, crane, at)
   prove tier + 1 < state.stacks[at].size
 
   (from, goal) = state.first_move(crane, lifts)
   if goal is some(to) {
     puzzle.shifting_keeps_valid(state, from, to)
-    crowded(state.shifted(from, to), crane, lifts - 1, at, tier)
+    puzzle.shifting_keeps_turn(state, from, to, ahead + 1)
+    crowded(state.shifted(from, to), crane, lifts - 1, at, tier, ahead)
   } else {
-    crowded(state.loaded(from), crane, lifts, at, tier)
+    puzzle.loading_keeps_valid(state, from)
+    puzzle.loading_keeps_turn(state, from, ahead + 1)
+    crowded(state.loaded(from), crane, lifts, at, tier, ahead)
   }
+}
+
+// A stack has at least what the other stacks can't hold.
+proof fn holds_the_rest(state: State, crane: Crane, at: Int) {
+  require 0 <= at < state.stacks.size, every stack in state.stacks { stack.size <= crane.height }
+  claim state.containers() - state.served
+    <= state.stacks[at].size + (state.stacks.size - 1) * crane.height
+
+  sum_without(state.stacks, at, stack => stack.size)
+  sum_bounds(state.stacks.without(at), stack => stack.size, 0, crane.height)
+}
+
+// For each container, how many trucks have to be served before it can leave from where it is.
+spec fn earliest_in(stack: [Slot], excess: Int) -> List<Int> {
+  top = stack.last() else return []
+  earliest_in(stack[..stack.size - 1], excess) + [max(top.due, excess - (stack.size - 1))]
+}
+
+spec fn ready_by(stacks: [List<Slot>], excess: Int, gone: Int) -> Int {
+  stacks.sum(stack => earliest_in(stack, excess).count(earliest => earliest <= gone))
+}
+
+proof fn counts_the_ready(stacks: [List<Slot>], excess: Int, gone: Int) {
+  claim stacks.flat_map(stack => earliest_in(stack, excess)).count(earliest => earliest <= gone)
+    == ready_by(stacks, excess, gone)
+}
+
+proof fn jammed_bay(bay: Bay, start: State, excess: Int, sorted: [Int], gone: Int) {
+  require position.is_start(start, bay), 0 <= gone < start.trucks
+  require excess == start.containers() - 1 - (bay.stacks.size - 1) * bay.crane.height
+  require is_permutation(sorted, start.stacks.flat_map(stack => earliest_in(stack, excess)))
+  require gone < sorted.size, every later in gone..sorted.size { sorted[later] > gone }
+  claim plan.has_no_plan(bay)
+
+  count_join(sorted[..gone], sorted[gone..], earliest => earliest <= gone)
+  count_range(sorted[gone..], earliest => earliest <= gone)
+  prove sorted.count(earliest => earliest <= gone) <= gone
+  counts_the_ready(start.stacks, excess, gone)
+  jammed(start, bay.crane, solutions.endless, excess, gone)
+  solutions.rules_out_the_bay(bay, start)
+}
+
+// Only a container that's ready by `gone` can be loaded until then, and no shift makes one ready.
+proof fn jammed(state: State, crane: Crane, lifts: Int, excess: Int, gone: Int) {
+  require state.is_valid(), every stack in state.stacks { stack.size <= crane.height }
+  require excess == state.containers() - 1 - (state.stacks.size - 1) * crane.height
+  require state.served + ready_by(state.stacks, excess, gone) <= gone < state.trucks
+  decreases (max(lifts + 1, 0), max(state.trucks - state.served, 0))
+  claim not state.is_solvable(crane, lifts)
+
+  if not state.is_solvable(crane, lifts) { return }
+
+  prove ready_by(state.stacks, excess, gone) >= 0
+  (from, goal) = state.first_move(crane, lifts)
+  holds_the_rest(state, crane, from)
+  lifts_a_ready_one(state, from, excess, gone)
+  if goal is some(to) {
+    puzzle.shifting_keeps_valid(state, from, to)
+    sets_one_down(state.popped(from), to, state.top(from), excess, gone)
+    jammed(state.shifted(from, to), crane, lifts - 1, excess, gone)
+  } else {
+    puzzle.loading_keeps_valid(state, from)
+    jammed(state.loaded(from), crane, lifts, excess, gone)
+  }
+}
+
+proof fn lifts_a_ready_one(state: State, from: Int, excess: Int, gone: Int) {
+  require state.has_top(from), excess - (state.stacks[from].size - 1) <= gone
+  claim ready_by(state.popped(from).stacks, excess, gone)
+    == ready_by(state.stacks, excess, gone) - Int(state.top(from).due <= gone)
+}
+
+proof fn sets_one_down(state: State, to: Int, slot: Slot, excess: Int, gone: Int) {
+  require 0 <= to < state.stacks.size
+  claim ready_by(state.pushed(to, slot).stacks, excess, gone)
+    <= ready_by(state.stacks, excess, gone) + Int(slot.due <= gone)
 }
