@@ -1,4 +1,6 @@
 // A plan, and the replay that's the only way to make one. The searches only propose moves.
+part proofs/order
+
 import ./bay { Bay, Container }
 import ./crane { Crane, CraneRules, Lift, Ruling }
 
@@ -202,6 +204,36 @@ pub fn Plan.extra_lifts(self) -> Int {
 
   proof each_truck_takes_a_lift(@bay, @moves)
   @moves.count(move => move.to is not none)
+}
+
+// What the drivers expect of an order: each is served once, and none jumps ahead of an earlier
+// turn.
+spec fn is_fair(order: [Size], bay: Bay) -> Bool {
+  order.size == bay.pickups.size
+    and order.all_distinct(truck => truck)
+    and (every truck in order { truck < bay.pickups.size })
+    and every later in 0..order.size, earlier in 0..later {
+      bay.turn_of(order[earlier]) <= bay.turn_of(order[later])
+    }
+}
+
+// No plan leaves a truck unserved, or serves it before one that's booked ahead of it.
+pub proof fn every_plan_is_fair(plan: Plan) {
+  claim is_fair(plan.order, plan.bay)
+  claim every truck in 0..plan.bay.pickups.size { plan.order.has(truck) }
+
+  allowed_is_fair(plan.bay, plan.order, loaded(plan.bay.stacks, plan.moves))
+  pigeonhole_in_range(plan.order, truck => truck, 0, plan.bay.pickups.size)
+}
+
+// Nor does is_plan leave out an order that's fair, so a verdict speaks of them all.
+pub proof fn every_fair_order_is_allowed(bay: Bay, order: [Size], names: [Text]) {
+  require is_fair(order, bay), are_trucks_for(order, names, bay)
+  claim is_allowed_order(bay, names)
+
+  prove every place in 0..names.size { may_leave(bay, names[place], place) } by {
+    keeps_its_place(bay, order, place)
+  }
 }
 
 pub proof fn each_truck_takes_a_lift(bay: Bay, moves: [Move]) {
