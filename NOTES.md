@@ -15,8 +15,8 @@
 6. Each drawing on the sheet shows the bay as it is after that lift.
 7. Taking a container out of the bay never makes Go refuse a lift that it would have allowed. The
    search loads each truck as soon as it can, so rules 3 and 4 depend on this.
-8. A plan's count of extra lifts is right, and no plan has fewer than a figure that's given for "none
-   has fewer than" or "at least", in any allowed order.
+8. A plan's count of extra lifts is right, and no plan has fewer than a figure that's given for
+"none has fewer than" or "at least", in any allowed order.
 9. The rules in yard/crane.go and in src/crane.stet allow the same lifts.
 10. A bay that's accepted is read whole: every container on a stack line and every name on a pickup
     or slot line, outside a comment, is in the bay that's planned, in the order written.
@@ -35,10 +35,11 @@
 - A `stack` line with no containers is an empty stack. Several `pickup` lines are joined in order.
 - A truck is loaded as soon as its turn allows and its container is on top, ahead of any extra lift.
   Whenever several could be, the lowest number is next.
-- A slot with no names still counts: the bay needs no pickup line, and the next slot has to be later.
-- A bay with neither a pickup nor a slot line is told "there's no pickup line", and only if it has no
-  other mistake. A file that's cut off after its first `pickup` word or slot time can't be told from
-  a shorter order, and is planned as one.
+- A slot with no names still counts: the bay needs no pickup line, and the next slot has to be
+  later.
+- A bay with neither a pickup nor a slot line is told "there's no pickup line", and only if it has
+  no other mistake. A file that's cut off after its first `pickup` word or slot time can't be told
+  from a shorter order, and is planned as one.
 - A slot line's time is checked before its names.
 - A `#` and a digit after a word are reported ahead of that line's other mistakes. Only ASCII white
   space parts words, so a no-break space before the `#` counts as a word.
@@ -46,7 +47,10 @@
 - A search that finishes gives the same plan each time. One that runs out of time may not.
 - `--time` limits the search, and not reading the bay or printing the sheet. Nor does it interrupt
   a run of trucks that need no digging, which takes seconds if there are tens of thousands of both
-  trucks and stacks.
+  trucks and stacks. A slot's run is quicker, and takes a second or two for each hundred thousand.
+- A container in a slot is named as having no room only if it would have none as the slot's last
+  truck. If every order lacks room, but not for one such container, the bay is still called
+  impossible at once, with "no sequence of allowed lifts serves every truck".
 - An impossible bay with many positions and no plain obstacle is reported as out of time. A hundred
   thousand can be too many for the default time. Past a few hundred thousand, no `--time` may do.
 - A tight bay whose plans are all very long may get no plan in the default time either.

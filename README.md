@@ -1,8 +1,9 @@
 # Fewest Crane Moves
 
-Plans how to dig containers out of a yard bay in pickup order with the fewest extra lifts, and
-prints a sheet for the crane driver with a drawing of the bay after each lift. The crane's rules
-are in the yard's Go module, which the planner asks about each lift.
+Plans how to dig containers out of a yard bay for their trucks with the fewest extra lifts, and
+prints a sheet for the crane driver with a drawing of the bay after each lift. Trucks come in a
+fixed order, or in time slots, where the plan chooses. The crane's rules are in the yard's Go
+module, which the planner asks about each lift.
 
 ## Running it
 You need Stet, Go 1.23 or later, and a C compiler. Keep the folder main.foreign beside the program.
@@ -26,7 +27,7 @@ A bay looks like this. `reach`, `capacity` and `margin` may be left out, and the
 
     pickup A B C D   # in the order that the trucks are due
 
-A bay with no `pickup` line is refused. If no truck is due, write `pickup` with no names.
+A bay with no `pickup` or `slot` line is refused. If no truck is due, write `pickup` with no names.
 
 A `#` starts a comment. But if a line's first `#` comes after a word and has a digit right after it,
 as in `pickup B #1 A #2`, the bay is refused. To make that a comment, put a space after the `#`.
@@ -53,9 +54,41 @@ Bad input exits with 2, and lost output with 3. The search stops after 10 second
 Bays of 6 to 10 stacks often get a shortest plan within a second. Wider ones, and those with tight
 limits on reach or weight, tend to get the best plan found. A long search can use about 1 GB.
 
+## Time slots
+The gate may call the trucks of one slot in any order, so the plan chooses it.
+
+    height 2
+    stack A:20 B:18
+    stack F:14 C:10
+    stack D:24 E:12
+
+    slot 08:00 A B C
+    pickup D
+    slot 08:30 F E
+
+All of a line's trucks are served before any of the next line's, and a pickup line keeps its order.
+A slot may have any number of names, or none. Its time is only a label. It's HH:MM, from 00:00 to
+47:59, so a night shift goes on with 24:30, and it has to be later than the slot before.
+
+Trucks are numbered as their containers are written, and keep their numbers whenever they're called.
+If any slot has a truck, a list for the gate comes between the verdict and the sheet:
+
+    Call the trucks in this order
+      truck 2 for B, slot 08:00
+      truck 1 for A, slot 08:00
+      truck 3 for C, slot 08:00
+      truck 4 for D
+      truck 6 for E, slot 08:30
+      truck 5 for F, slot 08:30
+
+Each verdict speaks of every order that the slots allow. Slots tend to make the search quicker: six
+stacks, five high, with 24 trucks in slots of four or eight, usually take well under a second.
+
 ## How it works
 - yard/ is the older Go module, with the crane's rules and a breadth-first search. The program
   calls only the rules, and the tests call the search.
+- src/position.stet gives each truck a turn, which a slot's trucks share. So one search covers every
+  order, and loads whichever container is on top when its turn has come.
 - src/deepening.stet rules out short plans by iterative deepening. It prunes by the lower bounds in
   src/bound.stet, and by remembering positions.
 - src/beam.stet takes turns with it to find good plans early, and src/obstacle.stet spots bays that
@@ -68,12 +101,15 @@ limits on reach or weight, tend to get the best plan found. A long search can us
 
 ## How far to trust it
 A *plan* here is any list of lifts in which each takes the top container of a stack, each keeps the
-crane's rules, and the containers that leave are exactly the pickups, in order. That's `is_plan`, in
-src/plan.stet.
+crane's rules, and the containers that leave are exactly those that the trucks came for, in any
+order that the slots allow. That's `is_plan`, in src/plan.stet.
 
 **Proved,** for every bay, even if the time or the search's memory runs out:
-- A bay that's accepted has a pickup line, and is read whole. Its stacks and pickups have just the
-  names that are written on the stack and pickup lines, before any `#`, in the order written.
+- A bay that's accepted has a pickup or slot line, and is read whole. Its stacks and trucks have
+  just the names that are written on the stack, pickup and slot lines, before any `#`, in the order
+  written. Trucks share a turn just when they're on one slot line, and they have that line's time.
+- A plan serves every truck once, and never before every truck of an earlier line, or of an earlier
+  place on its pickup line. Every order that does so is allowed, so what follows covers them all.
 - A plan that's called shortest is for the bay that was read, and no plan has fewer extra lifts.
 - A bay that's called impossible has no plan. Nothing else gets that verdict, or has main return 1.
 - No plan has fewer extra lifts than the figure after "none has fewer than" or "at least".
@@ -82,7 +118,9 @@ src/plan.stet.
 - The sheet makes one drawing from the starting bay, and one from the bay after each lift. Each has
   enough tiers for every stack, and each place in a row has the name and truck number of the
   container that's there, or no name. Each instruction names that lift's container, the stack that
-  it's taken from, and the stack or truck that it goes to.
+  it's taken from, and the stack that it goes to, or the container's own truck.
+- There's a list for the gate just when a slot has a truck. It has each truck's number, container
+  and slot, in the order that the sheet loads them.
 - Unless the output is lost, a plan's verdict comes with that plan's sheet.
 
 **Where the proofs stop.**
@@ -104,11 +142,16 @@ heavy. If either check fails, the program panics and gives no verdict.
   a plain search on about 100 bays of 18 to 22, with every kind of limit, and with containers that
   stay. A tight bay of up to 500 layouts has to get a plan, or be called impossible, within five
   times the old planner's work.
-- That the search stops on time, with or without `--time`, and only says that time ran out when it
-  has.
-- Reading weights and limits, that a good bay is accepted, and that a `#` and a digit after a word
-  are refused. Generated bays are written out and read back, also with lines missing.
+- The same with slots. The old planner is run on every allowed order of up to 6 trucks, and the
+  plain search on some 50 bays of 18 to 22 containers. Forty bays of 24 trucks, in slots of four or
+  eight, have to get a shortest plan in the default time.
+- That a truck is loaded as soon as it can be, with the lowest number first.
+- That the search stops on time, with or without `--time`, and with a slot of 100,000 trucks, and
+  only says that time ran out when it has.
+- Reading weights and limits, that a good bay is accepted, and that a bad or early slot time, or a
+  `#` and a digit after a word, are refused. Generated bays are written out and read back, also with
+  lines missing.
 - The other exit codes, including 3 on a full disk, and the reason that's given for an impossible
   bay.
-- The rest of the wording, and padding, joining and printing the drawings. Tests read whole sheets
-  back from their text, for generated plans with awkward names, and for large bays.
+- The rest of the wording, and padding, joining and printing the list and the drawings. Tests read
+  whole sheets back from their text, for generated plans with awkward names, and for large bays.
