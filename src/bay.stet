@@ -149,12 +149,7 @@ fn Draft.add_trucks(edit self, names: [Str], slot: Text?, line: Int) {
   }
 
   first = @bookings.size
-  for at, name in names {
-    invariant @pickups.keys() == (old @pickups).keys() + names[..at]
-    invariant @bookings.size == first + at and are_in_turns(@bookings)
-    invariant (old @bookings).is_prefix_of(@bookings)
-      and share_a_line(@bookings, first, slot?.bytes)
-
+  for name in names {
     if @pickups.has(name) { fail Mistake { line, message: "{name} is picked up twice" } }
     @pickups[name] = line
     @bookings.push(Booking { turn: if slot is none { @bookings.size } else { first }, slot })

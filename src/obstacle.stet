@@ -31,7 +31,6 @@ fn most_ahead(bay: Bay) -> List<Size> {
 
   var ahead: List<Size> = List.filled_by(bay.bookings.size, truck => truck)
   for truck in reverse 1..ahead.size {
-    invariant ahead.size == bay.pickups.size
     invariant every other, most in ahead {
       if other < truck - 1 {
         most == other
@@ -58,9 +57,7 @@ fn is_jammed(bay: Bay, start: Position, containers: Int) -> Bool {
   // This many have to go before one on the ground can be uncovered, and one fewer for each tier up.
   excess = containers - 1 - (bay.stacks.size - 1) * bay.crane.height
   var earliest = List<Int>()
-  for at, stack in start.stacks {
-    invariant earliest == start.stacks[..at].flat_map(done => earliest_in(done, excess))
-
+  for stack in start.stacks {
     spec before = earliest
     for tier, slot in stack {
       invariant earliest == before + earliest_in(stack[..tier], excess)

@@ -222,7 +222,6 @@ pub proof fn every_plan_is_fair(plan: Plan) {
   claim is_fair(plan.order, plan.bay)
   claim every truck in 0..plan.bay.pickups.size { plan.order.has(truck) }
 
-  allowed_is_fair(plan.bay, plan.order, loaded(plan.bay.stacks, plan.moves))
   pigeonhole_in_range(plan.order, truck => truck, 0, plan.bay.pickups.size)
 }
 

@@ -68,9 +68,7 @@ pub fn Position.new(bay: Bay) -> Position {
   trucks = bay.pickups.size
   truck_of = bay.trucks_by_name()
   var stacks = List<List<Slot>>()
-  for at, containers in bay.stacks {
-    invariant stand_for(stacks, bay.stacks[..at], bay)
-
+  for containers in bay.stacks {
     var stack = List<Slot>()
     for tier, container in containers {
       invariant stack.size == tier and puzzle.is_stacked(stack)
@@ -165,8 +163,6 @@ pub fn Position.load_trucks(edit self, crane: Crane) {
   // starting again for each would take a huge slot far past the time limit.
   var start = 0, must_go_back = false
   while not @is_done() {
-    invariant is_as_good(@state(), (old self).state(), crane)
-    invariant stays_in_bay(@state(), (old self).state())
     invariant must_go_back or every passed in 0..start { not @state().can_load(crane, passed) }
 
     offset = @stacks[start..].find_where(stack => is_due(stack, @served)) else {

@@ -170,11 +170,8 @@ pub proof fn turn_waits(state: State, turn: Int, at: Int, tier: Int) {
   require 0 <= at < state.stacks.size, 0 <= tier < state.stacks[at].size
   claim if state.stacks[at][tier].soonest < turn { state.served < turn }
 
-  stack = state.stacks[at]
-  soonest_is_least(stack, tier)
-  count_range(stack, slot => slot.due < turn)
-  sum_without(state.stacks, at, other => other.count(slot => slot.due < turn))
-  unfold state.keeps_turn(turn)
+  // That container is one of those that keeps_turn counts.
+  count_range(state.stacks[at], slot => slot.due < turn)
 }
 
 pub proof fn shifting_keeps_turn(state: State, from: Int, to: Int, turn: Int) {
@@ -187,10 +184,6 @@ pub proof fn shifting_keeps_turn(state: State, from: Int, to: Int, turn: Int) {
 pub proof fn loading_keeps_turn(state: State, from: Int, turn: Int) {
   require state.has_top(from), state.top(from).due <= state.served, state.keeps_turn(turn)
   claim state.loaded(from).keeps_turn(turn)
-
-  next = state.loaded(from)
-  prove next.due_before(turn) == state.due_before(turn) - Int(state.top(from).due < turn)
-  prove next.due_before(turn) >= 0
 }
 
 // Those that are in the bay, and those that have left.
@@ -225,10 +218,6 @@ pub proof fn loading_keeps_valid(state: State, from: Int) {
   claim state.loaded(from).blockers() == state.blockers()
 
   turn_waits(state, state.top(from).due, from, state.stacks[from].size - 1)
-  loading_keeps_turn(state, from, state.trucks)
-  prove every stack in state.stacks, slot in stack { state.loaded(from).keeps_turn(slot.due) } by {
-    loading_keeps_turn(state, from, slot.due)
-  }
 }
 
 pub proof fn soonest_is_least(stack: [Slot], tier: Int) {

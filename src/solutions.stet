@@ -66,8 +66,6 @@ proof fn rest_solves(bay: Bay, moves: [Move], at: Int, state: State) {
     rest_solves(bay, moves, at + 1, state.shifted(move.from, to))
   } else {
     plan.loaded_grows(bay.stacks, moves, at + 1)
-    prove plan.may_leave(bay, stacks[move.from][stacks[move.from].size - 1].name, state.served)
-    prove state.can_load(bay.crane, move.from)
     rest_solves(bay, moves, at + 1, state.loaded(move.from))
   }
 }

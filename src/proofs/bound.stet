@@ -91,6 +91,7 @@ proof fn takes_lifts(state: State, crane: Crane, layers: [List<Int>], lifts: Int
     layers_stay(state, next, rest, from)
     takes_lifts(next, crane, rest, lifts - 1)
   } else {
+    // No truck takes a container from the layer, since none of them is due yet.
     if breaks_layer { layer_waits(state, layers[0], from) }
     puzzle.loading_keeps_valid(state, from)
     layers_stay(state, state.loaded(from), layers, from)

@@ -66,9 +66,6 @@ proof fn shifting_stays(state: State, from: Int, to: Int) {
   claim stays_in_bay(state.shifted(from, to), state)
 
   puzzle.shifting_keeps_valid(state, from, to)
-  prove every bay: Bay {
-    if belongs_to(state, bay) { belongs_to(state.shifted(from, to), bay) }
-  }
 }
 
 pub proof fn same_key_is_same_state(one: State, other: State, bay: Bay) {

@@ -79,8 +79,6 @@ proof fn follows_load(early: State, late: State, at: Int, tier: Int, crane: Cran
   require from != at or tier != late.stacks[at].size - 1
   claim early.can_load(crane, from)
   claim is_one_ahead(early.loaded(from), late.loaded(from), at, tier)
-
-  puzzle.turn_waits(early, early.trucks, from, early.stacks[from].size - 1)
 }
 
 proof fn skips_its_shift(early: State, late: State, from: Int, to: Int) {

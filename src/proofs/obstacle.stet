@@ -76,7 +76,6 @@ proof fn crowded(state: State, crane: Crane, lifts: Int, at: Int, tier: Int, ahe
     puzzle.shifting_keeps_turn(state, from, to, ahead + 1)
     crowded(state.shifted(from, to), crane, lifts - 1, at, tier, ahead)
   } else {
-    puzzle.loading_keeps_valid(state, from)
     puzzle.loading_keeps_turn(state, from, ahead + 1)
     crowded(state.loaded(from), crane, lifts, at, tier, ahead)
   }
@@ -89,7 +88,6 @@ proof fn holds_the_rest(state: State, crane: Crane, at: Int) {
     <= state.stacks[at].size + (state.stacks.size - 1) * crane.height
 
   sum_without(state.stacks, at, stack => stack.size)
-  sum_bounds(state.stacks.without(at), stack => stack.size, 0, crane.height)
 }
 
 // For each container, how many trucks have to be served before it can leave from where it is.
@@ -114,9 +112,7 @@ proof fn jammed_bay(bay: Bay, start: State, excess: Int, sorted: [Int], gone: In
   require gone < sorted.size, every later in gone..sorted.size { sorted[later] > gone }
   claim plan.has_no_plan(bay)
 
-  count_join(sorted[..gone], sorted[gone..], earliest => earliest <= gone)
   count_range(sorted[gone..], earliest => earliest <= gone)
-  prove sorted.count(earliest => earliest <= gone) <= gone
   counts_the_ready(start.stacks, excess, gone)
   jammed(start, bay.crane, solutions.endless, excess, gone)
   solutions.rules_out_the_bay(bay, start)
@@ -132,7 +128,6 @@ proof fn jammed(state: State, crane: Crane, lifts: Int, excess: Int, gone: Int) 
 
   if not state.is_solvable(crane, lifts) { return }
 
-  prove ready_by(state.stacks, excess, gone) >= 0
   (from, goal) = state.first_move(crane, lifts)
   holds_the_rest(state, crane, from)
   lifts_a_ready_one(state, from, excess, gone)

@@ -19,9 +19,6 @@ proof fn start_keeps_turns(start: State, bay: Bay) {
   }
 
   start_keeps_turn(start, bay, start.trucks)
-  prove every stack in start.stacks, slot in stack { start.keeps_turn(slot.due) } by {
-    start_keeps_turn(start, bay, slot.due)
-  }
 }
 
 pub proof fn start_keeps_turn(start: State, bay: Bay, turn: Int) {
@@ -33,15 +30,7 @@ pub proof fn start_keeps_turn(start: State, bay: Bay, turn: Int) {
   few_trucks_below(start.stacks, start.trucks, turn)
   prove every stack in start.stacks {
     stack.count(slot => slot.due < turn) == stack.count(slot => slot.truck < turn)
-  } by {
-    count_same(stack, slot => slot.due < turn, slot => slot.truck < turn)
   }
-
-  sum_same(
-    start.stacks,
-    stack => stack.count(slot => slot.due < turn),
-    stack => stack.count(slot => slot.truck < turn),
-  )
 }
 
 proof fn trucks_are_unique(stacks: [List<Slot>], bay: Bay) {
@@ -77,10 +66,4 @@ proof fn adds_one_truck(stacks: [List<Slot>], truck: Int, limit: Int) {
 proof fn one_slot_at_most(stacks: [List<Slot>], trucks: Int, truck: Int) {
   require has_unique_trucks(stacks, trucks), truck < trucks
   claim stacks.sum(stack => stack.count(slot => slot.truck == truck)) <= 1
-
-  at = stacks.find_where(stack => stack.any(slot => slot.truck == truck)) else return
-  tier = stacks[at].find_where(slot => slot.truck == truck) else return
-  sum_without(stacks, at, stack => stack.count(slot => slot.truck == truck))
-  sum_bounds(stacks.without(at), stack => stack.count(slot => slot.truck == truck), 0, 0)
-  count_range(stacks[at].without(tier), slot => slot.truck == truck)
 }
