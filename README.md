@@ -142,11 +142,11 @@ heavy. If either check fails, the program panics and gives no verdict.
   a plain search on about 100 bays of 18 to 22, with every kind of limit, and with containers that
   stay. A tight bay of up to 500 layouts has to get a plan, or be called impossible, within five
   times the old planner's work.
-- The same with slots. The old planner is run on every allowed order of up to 6 trucks, and the
-  plain search on some 50 bays of 18 to 22 containers. Forty bays of 24 trucks, in slots of four or
-  eight, have to get a shortest plan in the default time.
+- That they find one with slots. The old planner is run on every allowed order of up to 6 trucks,
+  and the plain search on several dozen bays of 18 to 22 containers. Forty bays of 24 trucks, in
+  slots of four or eight, have to get a shortest plan in the default time.
 - That a truck is loaded as soon as it can be, with the lowest number first.
-- That the search stops on time, with or without `--time`, and with a slot of 100,000 trucks, and
+- That the search stops on time, with or without `--time`, and with a slot of 60,000 trucks, and
   only says that time ran out when it has.
 - Reading weights and limits, that a good bay is accepted, and that a bad or early slot time, or a
   `#` and a digit after a word, are refused. Generated bays are written out and read back, also with

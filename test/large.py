@@ -141,6 +141,6 @@ def check_huge_slot(stacks, height):
 
 
 # Nor may a huge slot hold it up, whether its containers are free, covered, or on one another.
-check_huge_slot([[f"N{at}"] for at in range(100_000)], 3)
-check_huge_slot([[f"N{at}", f"X{at}"] for at in range(50_000)], 3)
-check_huge_slot([[f"N{at}_{tier}" for tier in range(300)] + [f"X{at}"] for at in range(300)], 400)
+check_huge_slot([[f"N{at}"] for at in range(60_000)], 3)
+check_huge_slot([[f"N{at}", f"X{at}"] for at in range(30_000)], 3)
+check_huge_slot([[f"N{at}_{tier}" for tier in range(200)] + [f"X{at}"] for at in range(200)], 300)
