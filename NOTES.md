@@ -1,5 +1,10 @@
 # Notes
 
+## Open question
+- With a `reach` line, the nearest empty stack can cost extra lifts, or leave no plan at all. Rules
+  1, 3, 4, 5 and 8 then win, and the lift goes to a farther one. Would the yard rather have the
+  extra lifts? "Shortest" and "Impossible" would then have to mean something else.
+
 ## Rules that must always hold
 1. Every plan replays from the starting bay: each lift takes a container from the top of a stack,
    and the crane's rules, in Go, allow it.
@@ -12,7 +17,8 @@
    given holds for all of them. Running out of time is never reported so.
 5. Wherever the new search and the old Go planner both finish, the new one counts the least extra
    lifts that the old one gives over all the allowed orders.
-6. Each drawing on the sheet shows the bay as it is after that lift.
+6. Each drawing on the sheet shows the bay as it is after that lift, and each instruction names the
+   stacks that its drawing shows.
 7. Taking a container out of the bay never makes Go refuse a lift that it would have allowed. The
    search loads each truck as soon as it can, so rules 3 and 4 depend on this.
 8. A plan's count of extra lifts is right, and no plan has fewer than a figure that's given for
@@ -22,8 +28,13 @@
     or slot line, outside a comment, is in the bay that's planned, in the order written.
 11. The gate's list has every truck, in the order that the sheet loads them. A truck has the same
     number on the list, in the instructions and in the drawings.
+12. Choosing among empty stacks never adds a lift or loses a plan. Plans come as fast with it as
+    without, and `--time` holds.
 
 ## Other rules
+- A lift into an empty stack goes to the nearest one from which the plan can be finished in as few
+  lifts, and of two that are equally near, to the lower number. A plan in which every such lift goes
+  to the very nearest is taken ahead of any other that's as short.
 - The rules for stack height, reach and weight in yard/crane.go are the yard's.
 - The crane may move any top container, even one that isn't covering the one due next.
 - The flood's plan is called shortest only once deepening has shown that it is, which can take
