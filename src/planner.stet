@@ -5,6 +5,7 @@ import ./bay { Bay }
 import ./beam { Beam }
 import ./deepening { Deepening }
 import ./flood { Flood }
+import ./nearest
 import ./obstacle { Obstacle }
 import ./plan { Plan, extra_lifts_in, has_no_plan, needs_at_least }
 import ./position { Shift }
@@ -38,7 +39,7 @@ type OutOfTime {}
 fn replayed(bay: Bay, shifts: [Shift]) -> Plan {
   claim result.bay == bay
 
-  Plan.replay(bay, position.moves_for(bay, shifts)) catch _ {
+  Plan.replay(bay, position.moves_for(bay, nearest.prefer(bay, shifts))) catch _ {
     panic("a search proposes only plans that replay")
   }
 }

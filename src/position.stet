@@ -112,6 +112,37 @@ pub fn Position.is_allowed(self, crane: Crane, move: Move) -> Bool {
 pub fn Shift.as_move(self) -> Move { Move { from: @from, to: @to } }
 pub fn Shift.reversed(self) -> Shift { Shift { from: @to, to: @from } }
 
+// The stack is fewer stacks away than the one that the shift goes to, or as many and to its left.
+spec fn Shift.passes(self, stack: Int) -> Bool {
+  near = max(stack - @from, @from - stack)
+  far = max(@to - @from, @from - @to)
+  near < far or (near == far and stack < @to)
+}
+
+// If the shift goes to an empty stack, these are the empty ones that it should rather go to, with
+// the best first.
+pub fn Position.nearer_stacks(self, shift: Shift) -> List<Size> {
+  claim every stack in 0..@stacks.size {
+    result.has(stack)
+      == (@stacks[shift.to].is_empty() and @stacks[stack].is_empty() and shift.passes(stack))
+  }
+
+  claim every later in 0..result.size, earlier in 0..later {
+    not Shift { ..shift, to: result[earlier] }.passes(result[later])
+  }
+
+  var nearer = List<Size>()
+  if not @stacks[shift.to].is_empty() { return nearer }
+  for distance in 0..@stacks.size {
+    for stack in [shift.from - distance, shift.from + distance] {
+      if stack == shift.to { return nearer }
+      if @stacks.get(stack)?.size == 0 { nearer.push(stack) }
+    }
+  }
+
+  panic("a shift is between two of the bay's stacks")
+}
+
 // Makes the shift, whether or not the crane could.
 pub fn Position.shift(edit self, shift: Shift) {
   claim (old self).state().has_top(shift.from) and shift.to < old @stacks.size
