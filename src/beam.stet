@@ -16,8 +16,9 @@ pub type Aim =
 
 pub data Beam {
   aim: Aim,
-  width: Size,     // how many positions it keeps
-  max_lifts: Int,  // Longer plans aren't wanted.
+  width: Size,                 // how many positions it keeps
+  max_lifts: Int,              // Longer plans aren't wanted.
+  nearest_only: Bool = false,  // whether it leaves out all but the nearest empty stack
 }
 
 // Of two ranks, the lower is the more promising.
@@ -77,6 +78,7 @@ fn Beam.children<E>(
   for shift in @aim.shifts_from(node.position) {
     on_step()
     if bound.blockers_after(node.position, shift) > spare { continue }
+    if @nearest_only and not node.position.nearer_stacks(shift).is_empty() { continue }
     if not node.position.is_allowed(crane, shift.as_move()) { continue }
 
     position = node.position.after(crane, shift)
@@ -101,7 +103,15 @@ fn Beam.keep_best(self, edit nodes: List<Node>) {
 
 // Calls `on_step` often, which can fail to stop the search.
 pub fn Beam.search<E>(self, bay: Bay, on_step: fn() fails E) -> List<Shift>? {
-  start = Position.ready(bay)
+  @search_from(bay.crane, Position.ready(bay), on_step)
+}
+
+pub fn Beam.search_from<E>(
+  self,
+  crane: Crane,
+  take start: Position,
+  on_step: fn() fails E,
+) -> List<Shift>? {
   var nodes: List<Node> = [Node { position: start, key: start.key(), shifts: [], rank: (0, 0, 0) }]
   var seen = Set<List<u8>>()
 
@@ -113,7 +123,7 @@ pub fn Beam.search<E>(self, bay: Bay, on_step: fn() fails E) -> List<Shift>? {
 
     var next = List<Node>()
     for node in nodes {
-      next.append(@children(bay.crane, node, seen, on_step))
+      next.append(@children(crane, node, seen, on_step))
       if next.size > 4 * @width { @keep_best(edit next) }  // This only saves memory.
     }
 

@@ -26,6 +26,7 @@ fn bay_of(
   count: Size,
   trucks: Size,
   longest_slot: Size = 0,
+  empty_stacks: Size = 0,
 ) -> Bay {
   var stacks = List.filled(width, List<Text>())
   var names = List.filled_by(count, number => "C{number}")
@@ -35,6 +36,7 @@ fn bay_of(
     stacks[at].push("{name}:{10 * rng.between(1, 3)}")
   }
 
+  for _ in 0..empty_stacks { stacks.insert(rng.between(0, stacks.size), []) }
   rng.shuffle(edit names)
   lines = stacks.map(stack => "stack {stack.join(" ")}").join("\n")
   due = if longest_slot == 0 {
@@ -83,6 +85,16 @@ pub fn slotted_bay(seed: Int) -> Bay {
 
   (width, height, count) = [(2, 4, 6), (2, 5, 7), (3, 3, 7), (3, 3, 8), (3, 4, 6)][rng.below(5)]
   bay_of(edit rng, limits, width, height, count, rng.between(3, 6), longest_slot: 3)
+}
+
+// A small bay with two stacks that are nearly full, and two or three that are empty.
+pub fn roomy_bay(seed: Int, limits: Str) -> Bay {
+  var rng = random.new(seed)
+  count = rng.between(5, 6)
+  trucks = rng.between(2, count)
+  longest_slot = rng.between(0, 2)
+  empty_stacks = rng.between(2, 3)
+  bay_of(edit rng, limits, 2, 3, count, trucks, longest_slot, empty_stacks)
 }
 
 // Every order that starts with `served`. A waiting truck may go next if it's the first that's

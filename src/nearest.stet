@@ -1,8 +1,13 @@
 // Sends a plan's lifts to the nearest empty stacks, where that costs no extra lift. The searches
 // can't just leave out the farther ones, since a crane with a short reach may need them.
 import ./bay { Bay }
+import ./beam { Aim, Beam }
 import ./crane { Crane, CraneRules, Lift }
 import ./position { Position, Shift }
+
+const beam_widths = [1, 4, 16, 64, 256, 1024]
+
+type Stopped {}
 
 // Asks Go about a lift that only its distance could rule out.
 fn is_in_reach(crane: Crane, shift: Shift) -> Bool {
@@ -29,7 +34,7 @@ fn redirected(crane: Crane, shifts: [Shift], to: Size) -> List<Shift>? {
 }
 
 // The same containers are lifted in the same order, to empty stacks as near as reach allows.
-pub fn prefer(bay: Bay, take shifts: List<Shift>) -> List<Shift> {
+fn trade_stacks(bay: Bay, take shifts: List<Shift>) -> List<Shift> {
   // A trade can bring an earlier one within reach, so it goes round until there are no more.
   loop {
     var position = Position.ready(bay), has_traded = false
@@ -46,4 +51,61 @@ pub fn prefer(bay: Bay, take shifts: List<Shift>) -> List<Shift> {
 
     if not has_traded { return shifts }
   }
+}
+
+// Searches for other lifts, where trading stacks has left one that passes a nearer stack. It keeps
+// the lifts before that one if it can, and otherwise wants a plan that passes none.
+fn replanned<E>(
+  bay: Bay,
+  shifts: [Shift],
+  aim: Aim,
+  width: Size,
+  on_step: fn() fails E,
+) -> List<Shift>? {
+  var position = Position.ready(bay)
+  for at, shift in shifts {
+    for to in position.nearer_stacks(shift) {
+      on_step()
+      nearer = Shift { ..shift, to }
+      beam = Beam { aim, width, max_lifts: shifts.size - at - 1 }
+      rest = beam.search_from(bay.crane, position.after(bay.crane, nearer), on_step) else continue
+      return shifts[..at] + [nearer] + rest
+    }
+
+    position = position.after(bay.crane, shift)
+  }
+
+  Beam { aim, width, max_lifts: shifts.size, nearest_only: true }.search(bay, on_step)
+}
+
+fn passes_none(bay: Bay, shifts: [Shift]) -> Bool {
+  var position = Position.ready(bay)
+  for shift in shifts {
+    if not position.nearer_stacks(shift).is_empty() { return false }
+    position = position.after(bay.crane, shift)
+  }
+
+  true
+}
+
+// Trading stacks is quick, and is always done. Unless reach gets in its way, there's nothing left
+// to search for, and `must_stop` isn't called.
+pub fn prefer(bay: Bay, found: [Shift], must_stop: fn() -> Bool) -> List<Shift> {
+  var shifts = trade_stacks(bay, found)
+  for width in beam_widths {
+    for aim in Aim.all {
+      loop {
+        if passes_none(bay, shifts) { return shifts }
+        better = replanned(bay, shifts, aim, width, () => {
+          if must_stop() { fail Stopped {} }
+        }) catch _ {
+          return shifts
+        }
+
+        shifts = trade_stacks(bay, better else break)
+      }
+    }
+  }
+
+  shifts
 }

@@ -1,10 +1,12 @@
+import ./made_up
 import ./plan { Plan }
+import ./planner
 
-// Stacks are numbered from 1 here, as on the sheet.
+// What becomes of a plan when there's no time to search. Stacks are numbered as on the sheet.
 fn preferred(text: Str, lifts: [(Int, Int)]) -> List<(Int, Int)> {
   problem = bay.parse(text)
   found = lifts.map(((from, to)) => Shift { from: from - 1, to: to - 1 })
-  shifts = prefer(problem, found)
+  shifts = prefer(problem, found, () => true)
   for each_plan in [found, shifts] {
     _ = Plan.replay(problem, position.moves_for(problem, each_plan))
   }
@@ -36,4 +38,149 @@ test "a lift leaves the nearest stack to one that can reach no other, and takes 
   walled = "stack\nstack\nstack\nstack W:1\nstack A:20 B:10\nstack V:1\nstack D:20 E:30 F:20"
   expect preferred("height 3\nreach 4\nmargin 0\n{walled}\npickup A D", [(5, 1), (7, 5), (7, 3)])
     == [(5, 2), (7, 5), (7, 3)]
+}
+
+fn shortest_shifts(problem: Bay) -> List<Shift>? {
+  :shortest(best) = planner.solve(problem, () => false) else return none
+  best.moves.filter_map(move => move.to.map(to => Shift { from: move.from, to }))
+}
+
+// The ticket's rule, put plainly: the empty stacks that come before the one that the shift goes to.
+fn passed_over(here: Position, shift: Shift) -> List<Size> {
+  var empty = List<Size>()
+  for at, stack in here.stacks {
+    if stack.is_empty() { empty.push(at) }
+  }
+
+  empty.sort_by(at => ((at - shift.from).abs(), at))
+  empty.truncate(empty.find(shift.to) else 0)
+  empty
+}
+
+// Tries every list of this many lifts.
+fn can_finish(here: Position, crane: Crane, lifts: Int, may_pass: Bool) -> Bool {
+  if here.blockers > lifts { return false }
+  if here.is_done() { return true }
+  for from, stack in here.stacks {
+    for to in 0..here.stacks.size {
+      shift = Shift { from, to }
+      if stack.is_empty() or to == from or not here.is_allowed(crane, shift.as_move()) { continue }
+      if not may_pass and not passed_over(here, shift).is_empty() { continue }
+      if can_finish(here.after(crane, shift), crane, lifts - 1, may_pass) { return true }
+    }
+  }
+
+  false
+}
+
+// Counts the nearer stacks that the planner passes, and checks that it had to pass each.
+fn needed_passes(problem: Bay) -> Int {
+  shifts = shortest_shifts(problem) else return 0
+  start = Position.ready(problem)
+  expect not can_finish(start, problem.crane, shifts.size - 1, may_pass: true)
+
+  var here = copy start, passes = 0
+  for at, shift in shifts {
+    for to in passed_over(here, shift) {
+      nearer = here.after(problem.crane, Shift { ..shift, to })
+      expect not can_finish(nearer, problem.crane, shifts.size - at - 1, may_pass: true)
+      expect not can_finish(start, problem.crane, shifts.size, may_pass: false)
+      passes += 1
+    }
+
+    here = here.after(problem.crane, shift)
+  }
+
+  passes
+}
+
+test "with no limit on reach, no lift passes a nearer stack, whenever time runs out" (seed: Int) {
+  problem = made_up.sized_bay(seed, 10, 5, 24, "margin 10", longest_slot: each(0, 4))
+  var readings = each(300, 3000)
+  outcome = planner.solve(problem, () => {
+    readings -= 1
+    readings < 0
+  })
+
+  :shortest(best) | :unproved(best, _) = outcome else return
+  var here = Position.ready(problem)
+  for move in best.moves {
+    shift = Shift { from: move.from, to: move.to else continue }
+    expect passed_over(here, shift) == []
+    here = here.after(problem.crane, shift)
+  }
+}
+
+test "in a small bay, a lift passes a nearer stack only to save an extra lift" {
+  limits = each("reach 1", "reach 2", "reach 3") + each("", "\nmargin 10")
+  for seed in 0..200 { _ = needed_passes(made_up.roomy_bay(seed, limits)) }
+}
+
+test "the later lifts are planned again if they can't reach from the nearest stack" {
+  // The search puts B in stack 3 and then D on top of it, but D can't reach stack 4.
+  problem = bay.parse("""
+    height 2
+    reach 2
+    stack C:1 D:1
+    stack X:1 Y:1
+    stack
+    stack
+    stack A:1 B:1
+    pickup A C
+    """)
+
+  found = [Shift { from: 4, to: 2 }, Shift { from: 0, to: 2 }]
+  expect prefer(problem, found, () => true) == found
+  expect prefer(problem, found, () => false) == [Shift { from: 4, to: 3 }, Shift { from: 0, to: 2 }]
+  expect needed_passes(problem) == 0
+}
+
+test "a plan that passes no stack is taken, even if it starts with other lifts" {
+  problem = bay.parse("""
+    height 3
+    reach 2
+    margin 0
+    stack
+    stack
+    stack X:30 Y:20 Z:10
+    stack A:10 C:30 B:10
+    pickup A B
+    """)
+
+  expect shortest_shifts(problem)?.size == made_up.old_fewest(problem)
+  expect needed_passes(problem) == 0
+}
+
+test "the nearest stack is passed if it would cost a lift" {
+  // B has to leave stack 2 to E, which is too heavy to go on any other, and can't reach stack 1.
+  problem = bay.parse("""
+    height 3
+    reach 2
+    margin 0
+    stack
+    stack
+    stack C:20 A:20 B:20
+    stack D:30 E:30 F:20
+    pickup A D
+    """)
+
+  expect shortest_shifts(problem)?.size == 3 and made_up.old_fewest(problem) == 3
+  expect needed_passes(problem) == 1
+}
+
+test "of two that are equally near, the higher is taken if that saves a lift" {
+  problem = bay.parse("""
+    height 3
+    reach 1
+    margin 0
+    stack C:10 X:20 B:10
+    stack
+    stack A:30 Y:20 Z:10
+    stack
+    stack
+    pickup A B C
+    """)
+
+  expect shortest_shifts(problem)?.size == 3 and made_up.old_fewest(problem) == 3
+  expect needed_passes(problem) == 1
 }

@@ -15,6 +15,9 @@ import ./position { Shift }
 const beam_turns = 26
 const min_steps_per_turn = 1000
 
+// This is enough to try every way to a nearer empty stack in a small bay.
+const min_steps_for_nearest = 5000
+
 // The last two cases mean that time ran out.
 pub type Outcome =
   | shortest(Plan)
@@ -36,10 +39,18 @@ pub spec fn Outcome.is_true_of(self, bay: Bay) -> Bool {
 
 type OutOfTime {}
 
-fn replayed(bay: Bay, shifts: [Shift]) -> Plan {
+// Makes a plan of what a search has found. Looking for nearer empty stacks may take as many steps
+// as the turn that found it.
+fn replayed(bay: Bay, found: [Shift], steps: Int, is_time_up: fn() -> Bool) -> Plan {
   claim result.bay == bay
 
-  Plan.replay(bay, position.moves_for(bay, nearest.prefer(bay, shifts))) catch _ {
+  var steps_left = max(steps, min_steps_for_nearest)
+  shifts = nearest.prefer(bay, found, () => {
+    steps_left -= 1
+    steps_left < 0 or is_time_up()
+  })
+
+  Plan.replay(bay, position.moves_for(bay, shifts)) catch _ {
     panic("a search proposes only plans that replay")
   }
 }
@@ -54,6 +65,12 @@ fn beam_for(turn: Size, bay: Bay, best: Plan?) -> Beam? {
     width: 1 << (turn / 2),
     max_lifts: if best is some(plan) { plan.extra_lifts() - 1 } else { patience },
   }
+}
+
+// Turns grow longer, so now and then a plan that's still the best has another try at nearer stacks.
+fn shifts_to_retry(turn: Size, best: Plan?) -> List<Shift>? {
+  if turn % 4 != 3 { return none }
+  (try best).moves.filter_map(move => move.to.map(to => Shift { from: move.from, to }))
 }
 
 // What can be said so far, given that no plan has fewer than `at_least` extra lifts.
@@ -104,7 +121,9 @@ pub fn solve(bay: Bay, is_time_up: fn() -> Bool) -> Outcome {
         return judge(best, search.lower_bound())
       }
 
-      if found is some(shifts) { best = replayed(bay, shifts) }
+      if (found else shifts_to_retry(turn, best)) is some(shifts) {
+        best = replayed(bay, shifts, steps, is_time_up)
+      }
     }
 
     best_lifts = best?.extra_lifts()
@@ -117,7 +136,10 @@ pub fn solve(bay: Bay, is_time_up: fn() -> Bool) -> Outcome {
       }
 
       finding = search.step() else continue
-      if finding is :shortest(shifts) { return judge(replayed(bay, shifts), search.lower_bound()) }
+      if finding is :shortest(shifts) {
+        return judge(replayed(bay, shifts, steps, is_time_up), search.lower_bound())
+      }
+
       if best is not none { panic("a bay with a plan isn't impossible") }
       return :impossible(none)
     }
@@ -130,7 +152,7 @@ pub fn solve(bay: Bay, is_time_up: fn() -> Bool) -> Outcome {
 
       finding = running.step() else continue
       if finding is :no_plan { return :impossible(none) }
-      if finding is :plan(shifts) { best = replayed(bay, shifts) }
+      if finding is :plan(shifts) { best = replayed(bay, shifts, steps, is_time_up) }
       flood = none
     }
 
