@@ -58,12 +58,28 @@ def next_truck(stacks, pickups, loaded, slot_size):
     return next((truck for truck, name in due if name in tops), None)
 
 
+def nearer_stacks(stacks, source, target):
+    """The empty stacks that a lift to an empty stack should prefer, numbered as on the sheet."""
+    empty = [number for number, stack in enumerate(stacks, 1) if not stack and number != source]
+    empty.sort(key=lambda number: (abs(number - source), number))
+    return empty[: empty.index(target)] if target in empty else []
+
+
+def check_nearest(moves, reach):
+    """A lift passes a nearer stack only if a later lift would be out of reach without that."""
+    for at, (heading, _, target, nearer) in enumerate(moves):
+        for number in nearer:
+            trade = {target: number, number: target}
+            later = (abs(trade.get(a, a) - trade.get(b, b)) for _, a, b, _ in moves[at:])
+            assert max(later) > reach, f"{heading} passes stack {number}"
+
+
 def replay(sheet, limits, weights, stacks, pickups, slot_size=None):
     verdict, *parts = [part.splitlines() for part in sheet.split("\n\n")]
     calls = parts.pop(0) if slot_size else None
     _legend, start, *lifts = parts
     assert drawn_stacks(start, len(stacks)) == stacks
-    loaded = []
+    loaded, moves, reach = [], [], limits.get("reach", len(stacks))
     for heading, *drawing in lifts:
         truck = next_truck(stacks, pickups, loaded, slot_size or 1)
         pattern = r"Lift \d+ of \d+: (move|load) (\w+) \((\d+) t\) from stack (\d+) \w+ \w+ (\d+)"
@@ -75,12 +91,15 @@ def replay(sheet, limits, weights, stacks, pickups, slot_size=None):
         else:
             assert truck is None, heading
             beneath = stacks[int(target) - 1]
-            assert 0 < abs(int(target) - int(source)) <= limits["reach"], heading
+            assert 0 < abs(int(target) - int(source)) <= reach, heading
             assert len(beneath) < limits["height"], heading
             assert all(weights[name] - weights[low] <= limits["margin"] for low in beneath), heading
+            ends = int(source), int(target)
+            moves.append((heading, *ends, nearer_stacks(stacks, *ends)))
             beneath.append(name)
         assert drawn_stacks(drawing, len(stacks)) == stacks, heading
     assert len(loaded) == len(pickups)
+    check_nearest(moves, reach)
     extra = len(lifts) - len(pickups)
     assert f": {extra} extra lift{'' if extra == 1 else 's'}." in verdict[0]
     if slot_size:
@@ -89,12 +108,15 @@ def replay(sheet, limits, weights, stacks, pickups, slot_size=None):
         ]
 
 
-def check_plan(width, height, count, seconds, verdict, slot_size=None, **choices):
-    limits = {"height": height, "reach": 4, "margin": 18}
-    bay = made_up_bay(width, height, count, **choices)
+def check_sheet(limits, bay, seconds, verdict, slot_size=None):
     result = run(limits, *bay, seconds, slot_size)
     assert result.returncode == 0 and result.stdout.startswith(verdict), result.stdout[:200]
     replay(result.stdout, limits, *bay, slot_size)
+
+
+def check_plan(width, height, count, seconds, verdict, slot_size=None, reach=4, **choices):
+    limits = {"height": height, "margin": 18} | ({"reach": reach} if reach else {})
+    check_sheet(limits, made_up_bay(width, height, count, **choices), seconds, verdict, slot_size)
 
 
 check_plan(6, 5, 24, 60, "Shortest plan")
@@ -105,6 +127,27 @@ check_plan(30, 8, 170, 60, "Shortest plan", slot_size=170)
 for seed in range(20):
     for slot_size in (4, 8):
         check_plan(6, 5, 24, None, "Shortest plan", slot_size, seed=seed, trucks=24)
+
+# With no reach line, every lift to an empty stack has to go to the nearest.
+check_plan(30, 8, 170, 3, "Best plan found in time", reach=None)
+check_plan(30, 8, 170, 3, "Best plan found in time", slot_size=4, reach=None)
+for seed in range(20):
+    check_plan(10, 5, 24, None, "Shortest plan", reach=None, seed=seed, trucks=24)
+
+
+def crowded_bay(empty_stacks):
+    """With reach 2, its shortest plan passes an empty stack. No W can be lifted or set down on."""
+    weights = {"A": 20, "B": 20, "C": 20, "D": 30, "E": 30, "F": 20}
+    walls = [[f"W{at}{tier}" for tier in range(3)] for at in range(2)]
+    weights |= {name: 40 for wall in walls for name in wall}
+    stacks = [[], [], ["C", "A", "B"], ["D", "E", "F"]] + walls
+    return weights, stacks + [[] for _ in range(empty_stacks)], ["A", "D"]
+
+
+# The search for a nearer stack comes to nothing here, and mustn't outlast the time limit.
+crowded = {"height": 3, "reach": 2, "margin": 0, "capacity": 30}
+check_sheet(crowded, crowded_bay(0), 1, "Shortest plan: 3 extra lifts")
+assert run(crowded, *crowded_bay(100_000), 1).returncode in (0, 4)
 
 # Far beyond any real bay, it still stops on time, and doesn't call the bay impossible.
 huge = run({"height": 3, "reach": 2}, *made_up_bay(10_000, 3, 15_000), 1)
