@@ -73,6 +73,10 @@ fn Beam.children<E>(
   seen: Set<List<u8>>,
   on_step: fn() fails E,
 ) -> List<Node> {
+  claim if succeeds {
+    every child in result { child.shifts.size <= @max_lifts }
+  }
+
   spare = @max_lifts - node.shifts.size - 1
   var children = List<Node>()
   for shift in @aim.shifts_from(node.position) {
@@ -112,10 +116,14 @@ pub fn Beam.search_from<E>(
   take start: Position,
   on_step: fn() fails E,
 ) -> List<Shift>? {
+  claim if succeeds and result is some(shifts) { shifts.size <= max(@max_lifts, 0) }
+
   var nodes: List<Node> = [Node { position: start, key: start.key(), shifts: [], rank: (0, 0, 0) }]
   var seen = Set<List<u8>>()
 
   while not nodes.is_empty() {
+    invariant every node in nodes { node.shifts.size <= max(@max_lifts, 0) }
+
     for node in nodes {
       if node.position.is_done() { return node.shifts }
       seen.add(node.key)
@@ -123,6 +131,8 @@ pub fn Beam.search_from<E>(
 
     var next = List<Node>()
     for node in nodes {
+      invariant every child in next { child.shifts.size <= @max_lifts }
+
       next.append(@children(crane, node, seen, on_step))
       if next.size > 4 * @width { @keep_best(edit next) }  // This only saves memory.
     }

@@ -22,6 +22,8 @@ fn traded(stack: Size, one: Size, other: Size) -> Size {
 // Has the first shift go to `to`, by letting two empty stacks trade places from there on. Each
 // container still lands on the same ones, so only reach can stand in the way.
 fn redirected(crane: Crane, shifts: [Shift], to: Size) -> List<Shift>? {
+  claim if result is some(same_lifts) { same_lifts.size == shifts.size }
+
   far = shifts[0].to
   var changed = List<Shift>()
   for shift in shifts {
@@ -35,6 +37,8 @@ fn redirected(crane: Crane, shifts: [Shift], to: Size) -> List<Shift>? {
 
 // The same containers are lifted in the same order, to empty stacks as near as reach allows.
 fn trade_stacks(bay: Bay, take shifts: List<Shift>) -> List<Shift> {
+  claim result.size == (old shifts).size
+
   // A trade can bring an earlier one within reach, so it goes round until there are no more.
   loop {
     var position = Position.ready(bay), has_traded = false
@@ -62,6 +66,8 @@ fn replanned<E>(
   width: Size,
   on_step: fn() fails E,
 ) -> List<Shift>? {
+  claim if succeeds and result is some(better) { better.size <= shifts.size }
+
   var position = Position.ready(bay)
   for at, shift in shifts {
     for to in position.nearer_stacks(shift) {
@@ -91,6 +97,9 @@ fn passes_none(bay: Bay, shifts: [Shift]) -> Bool {
 // Trading stacks is quick, and is always done. Unless reach gets in its way, there's nothing left
 // to search for, and `must_stop` isn't called.
 pub fn prefer(bay: Bay, found: [Shift], must_stop: fn() -> Bool) -> List<Shift> {
+  // A nearer stack never costs a lift.
+  claim result.size <= found.size
+
   var shifts = trade_stacks(bay, found)
   for width in beam_widths {
     for aim in Aim.all {

@@ -112,10 +112,11 @@ pub fn Position.is_allowed(self, crane: Crane, move: Move) -> Bool {
 pub fn Shift.as_move(self) -> Move { Move { from: @from, to: @to } }
 pub fn Shift.reversed(self) -> Shift { Shift { from: @to, to: @from } }
 
+spec fn apart(one: Int, other: Int) -> Int { max(one - other, other - one) }
+
 // The stack is fewer stacks away than the one that the shift goes to, or as many and to its left.
 spec fn Shift.passes(self, stack: Int) -> Bool {
-  near = max(stack - @from, @from - stack)
-  far = max(@to - @from, @from - @to)
+  (near, far) = (apart(@from, stack), apart(@from, @to))
   near < far or (near == far and stack < @to)
 }
 
@@ -134,10 +135,17 @@ pub fn Position.nearer_stacks(self, shift: Shift) -> List<Size> {
   var nearer = List<Size>()
   if not @stacks[shift.to].is_empty() { return nearer }
   for distance in 0..@stacks.size {
-    for stack in [shift.from - distance, shift.from + distance] {
-      if stack == shift.to { return nearer }
-      if @stacks.get(stack)?.size == 0 { nearer.push(stack) }
+    invariant distance <= apart(shift.from, shift.to)
+    invariant every stack in nearer { apart(shift.from, stack) < distance }
+    invariant every stack in 0..@stacks.size {
+      nearer.has(stack) == (@stacks[stack].is_empty() and apart(shift.from, stack) < distance)
     }
+
+    (left, right) = (shift.from - distance, shift.from + distance)
+    if left == shift.to { return nearer }
+    if @stacks.get(left)?.size == 0 { nearer.push(left) }
+    if right == shift.to { return nearer }
+    if @stacks.get(right)?.size == 0 { nearer.push(right) }
   }
 
   panic("a shift is between two of the bay's stacks")
