@@ -1,9 +1,9 @@
 # Notes
 
 ## Open question
-- With a `reach` line, the nearest empty stack can cost extra lifts, or leave no plan at all. Rules
-  1, 3, 4, 5 and 8 then win, and the lift goes to a farther one. Would the yard rather have the
-  extra lifts? "Shortest" and "Impossible" would then have to mean something else.
+- With a `reach` line, the nearest empty stack can cost extra lifts. Rules 3, 5 and 8 then win, and
+  the lift goes to a farther one. Nor is a "Best plan found in time" made longer for a nearer stack.
+  Would the yard rather have the extra lifts? "Shortest" would then have to mean something else.
 
 ## Rules that must always hold
 1. Every plan replays from the starting bay: each lift takes a container from the top of a stack,
@@ -35,6 +35,8 @@
 - A lift into an empty stack goes to the nearest one from which the plan can be finished in as few
   lifts, and of two that are equally near, to the lower number. A plan in which every such lift goes
   to the very nearest is taken ahead of any other that's as short.
+- Where reach gets in the way, the search for such a plan has only a share of the steps, and stops
+  at `--time`. A lift that it hasn't brought nearer stays, even on a "Shortest plan" sheet.
 - The rules for stack height, reach and weight in yard/crane.go are the yard's.
 - The crane may move any top container, even one that isn't covering the one due next.
 - The flood's plan is called shortest only once deepening has shown that it is, which can take

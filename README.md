@@ -54,6 +54,16 @@ Bad input exits with 2, and lost output with 3. The search stops after 10 second
 Bays of 6 to 10 stacks often get a shortest plan within a second. Wider ones, and those with tight
 limits on reach or weight, tend to get the best plan found. A long search can use about 1 GB.
 
+## Which empty stack
+A lift that sets a container down in an empty stack goes to the nearest one, counted in stacks from
+where it's lifted. Of two that are equally near, it takes the lower number. A stack that earlier
+lifts have cleared counts too. The plan may still set a container on top of another, near or far.
+
+The one exception needs a `reach` line. Taking the nearest stack can put a later lift out of reach,
+and it's never worth an extra lift. So the planner looks for another plan that's as short and keeps
+to the nearest stacks. If it finds none, the container goes to the nearest empty stack that costs no
+lift. That search is brief, so in a large bay, or as time runs out, it can miss a nearer stack.
+
 ## Time slots
 The gate may call the trucks of one slot in any order, so the plan chooses it.
 
@@ -96,6 +106,8 @@ stacks, five high, with 24 trucks in slots of four or eight, usually take well u
 - Until there's a plan, src/flood.stet takes turns too, and visits each position once. In a tight
   bay it finds a first plan, or that there's none. Only deepening shows that a plan is the shortest.
 - src/planner.stet runs the turns, and gives the verdict.
+- src/nearest.stet sends the lifts of each plan that's found to the nearest empty stacks. Two empty
+  stacks trade places for the rest of the plan, and if reach forbids that, beams plan it again.
 - src/plan.stet replays every plan from the starting bay before it's printed.
 - src/puzzle.stet, src/solutions.stet and src/proofs/ are only for the proofs, and aren't compiled.
 
@@ -114,6 +126,9 @@ order that the slots allow. That's `is_plan`, in src/plan.stet.
 - A bay that's called impossible has no plan. Nothing else gets that verdict, or has main return 1.
 - No plan has fewer extra lifts than the figure after "none has fewer than" or "at least".
 - The verdict's count of extra lifts is the number of the plan's lifts that don't load a truck.
+- Choosing among empty stacks never adds an extra lift to a plan. The stacks that count as nearer for
+  a lift are just the empty ones that are closer, or as close with a lower number, nearest first.
+  That the plan then uses them is only tested.
 - The replay accepts every plan and nothing else, and Go was asked about each lift and allowed it.
 - The sheet makes one drawing from the starting bay, and one from the bay after each lift. Each has
   enough tiers for every stack, and each place in a row has the name and truck number of the
@@ -146,6 +161,9 @@ heavy. If either check fails, the program panics and gives no verdict.
   and the plain search on several dozen bays of 18 to 22 containers. Forty bays of 24 trucks, in
   slots of four or eight, have to get a shortest plan in the default time.
 - That a truck is loaded as soon as it can be, with the lowest number first.
+- That lifts go to the nearest empty stack. With no `reach`, every one has to, under both verdicts,
+  with or without slots. With `reach`, a plain search of 1,200 small bays shows that a stack is only
+  passed to save a lift. In large bays, trading the two stacks has to put a later lift out of reach.
 - That the search stops on time, with or without `--time`, and with a slot of 60,000 trucks, and
   only says that time ran out when it has.
 - Reading weights and limits, that a good bay is accepted, and that a bad or early slot time, or a
