@@ -135,7 +135,6 @@ pub fn Position.nearer_stacks(self, shift: Shift) -> List<Size> {
   var nearer = List<Size>()
   if not @stacks[shift.to].is_empty() { return nearer }
   for distance in 0..@stacks.size {
-    invariant distance <= apart(shift.from, shift.to)
     invariant every stack in nearer { apart(shift.from, stack) < distance }
     invariant every stack in 0..@stacks.size {
       nearer.has(stack) == (@stacks[stack].is_empty() and apart(shift.from, stack) < distance)
