@@ -126,9 +126,9 @@ order that the slots allow. That's `is_plan`, in src/plan.stet.
 - A bay that's called impossible has no plan. Nothing else gets that verdict, or has main return 1.
 - No plan has fewer extra lifts than the figure after "none has fewer than" or "at least".
 - The verdict's count of extra lifts is the number of the plan's lifts that don't load a truck.
-- Choosing among empty stacks never adds an extra lift to a plan. The stacks that count as nearer for
-  a lift are just the empty ones that are closer, or as close with a lower number, nearest first.
-  That the plan then uses them is only tested.
+- The step that chooses among empty stacks never gives more extra lifts than the search found. Of
+  the bay's stacks, it counts as nearer just the empty ones that are closer, or as close with a
+  lower number, nearest first. That the sheet then uses them is only tested.
 - The replay accepts every plan and nothing else, and Go was asked about each lift and allowed it.
 - The sheet makes one drawing from the starting bay, and one from the bay after each lift. Each has
   enough tiers for every stack, and each place in a row has the name and truck number of the
