@@ -120,29 +120,28 @@ order that the slots allow. That's `is_plan`, in src/plan.stet.
 - A bay that's accepted has a pickup or slot line, and is read whole. Its stacks and trucks have
   just the names that are written on the stack, pickup and slot lines, before any `#`, in the order
   written. Trucks share a turn just when they're on one slot line, and they have that line's time.
-- A plan serves every truck once, and never before every truck of an earlier line, or of an earlier
-  place on its pickup line. Every order that does so is allowed, so what follows covers them all.
+- A plan serves every truck once. All of a line's trucks go before the next line's, and a pickup
+  line keeps its order. The verdicts cover every order that keeps these rules.
 - A plan that's called shortest is for the bay that was read, and no plan has fewer extra lifts.
-- A bay that's called impossible has no plan. Nothing else gets that verdict, or has main return 1.
+- A bay gets the verdict "Impossible", or exit code 1, only if it has no plan.
 - No plan has fewer extra lifts than the figure after "none has fewer than" or "at least".
 - The verdict's count of extra lifts is the number of the plan's lifts that don't load a truck.
-- The step that chooses among empty stacks never gives more extra lifts than the search found. Of
-  the bay's stacks, it counts as nearer just the empty ones that are closer, or as close with a
-  lower number, nearest first. That the sheet then uses them is only tested.
+- Empty stacks are ranked nearest first, and the lower number wins a tie. Choosing among them never
+  lengthens a plan that the search has found. That a lift goes to the nearest is only tested.
 - The replay accepts every plan and nothing else, and Go was asked about each lift and allowed it.
-- The sheet makes one drawing from the starting bay, and one from the bay after each lift. Each has
-  enough tiers for every stack, and each place in a row has the name and truck number of the
-  container that's there, or no name. Each instruction names that lift's container, the stack that
-  it's taken from, and the stack that it goes to, or the container's own truck.
-- There's a list for the gate just when a slot has a truck. It has each truck's number, container
+- The sheet is made from the plan that the verdict speaks of. It has a drawing of the starting bay,
+  and of the bay after each lift, with each container's name and truck number in its place.
+- Each instruction names the container that's lifted, the stack that it's taken from, and the stack
+  or truck that it goes to. That truck is the container's own.
+- A list for the gate is made just when a slot has a truck. It has each truck's number, container
   and slot, in the order that the sheet loads them.
-- Unless the output is lost, a plan's verdict comes with that plan's sheet.
 
 **Where the proofs stop.**
 - They can't read Go, so they go by the crane's rules as src/crane.stet states them again. To change
   a rule, change both, and `stet prove` then says whether the searches are still right.
-- They take the weights and the crane's limits as they were read, and end at the pieces of text that
-  are printed.
+- They take the weights and the crane's limits as they were read.
+- They cover how the verdict, the instructions, the rows of each drawing and the gate's list are
+  made. That all of these are then printed, whole and in order, is only tested.
 - They say nothing of a run that panics, or of how long it takes to find an answer.
 
 **Checked on every run.** A plan is printed only if it passes the replay. Each time Go is asked, it
@@ -162,8 +161,9 @@ heavy. If either check fails, the program panics and gives no verdict.
   slots of four or eight, have to get a shortest plan in the default time.
 - That a truck is loaded as soon as it can be, with the lowest number first.
 - That lifts go to the nearest empty stack. With no `reach`, every one has to, under both verdicts,
-  with or without slots. With `reach`, a plain search of 1,200 small bays shows that a stack is only
-  passed to save a lift. In large bays, trading the two stacks has to put a later lift out of reach.
+  with or without slots. With `reach`, 1,200 small bays may pass a stack only to save a lift, and
+  large ones only if trading the two stacks would put a later lift out of reach. But a few other
+  small bays do pass a stack and save nothing, even with time to spare (see REVIEWS.md).
 - That the search stops on time, with or without `--time`, and with a slot of 60,000 trucks, and
   only says that time ran out when it has.
 - Reading weights and limits, that a good bay is accepted, and that a bad or early slot time, or a
@@ -171,5 +171,6 @@ heavy. If either check fails, the program panics and gives no verdict.
   lines missing.
 - The other exit codes, including 3 on a full disk, and the reason that's given for an impossible
   bay.
-- The rest of the wording, and padding, joining and printing the list and the drawings. Tests read
-  whole sheets back from their text, for generated plans with awkward names, and for large bays.
+- The rest of the sheet, such as the weight in each instruction, the stack numbers under a drawing,
+  and the marks on what has just moved. Tests read whole sheets back from their text, for generated
+  plans with awkward names, and for large bays.
