@@ -84,3 +84,88 @@ README.md or NOTES.md names each of these, so I don't count them as bugs.
 3. **A file that's cut off in its pickup line loses trucks without a word.** End examples/bay.txt at
    `pickup A B`, and it gets a "Shortest plan" that never serves C or D. Should a bay have an end
    marker?
+
+## 2027-01-07, at 084868a
+One bug, of speed. I saw no illegal plan, wrong count, false verdict or panic.
+
+**Tried.** Fuller bays than the last review searched, and bays with only a truck or two. 260 bays of
+6 to 20 stacks and up to about 90 containers in the default time, and 1,200 of 8 to 14 stacks with
+one or two trucks in 2 s. Their plans that weren't called shortest were replayed by a separate
+checker, and a greedy digger never beat one. About 1,150 more with one truck, to look for long
+plans. Searches of up to five minutes, of which those that I measured stayed under 250 MB. The
+program run through a link, from the PATH, without main.foreign, on one core, with few file
+descriptors and with each standard stream closed. Input from a FIFO, `-` and /dev/stdin, odd file
+names, two files, UTF-16, Latin-1 and lone carriage returns.
+
+### Bug 1: one truck and six extra lifts, but no plan in five minutes
+
+    height 5
+    reach 2
+    margin 0
+    stack CA:21 CB:26 CC:21
+    stack CD:14 CE:8
+    stack CF:14 CG:20 CH:8
+    stack CI:28 CJ:13 CK:21 CL:23
+    stack CM:21 CN:24 CO:19
+    stack CP:9 CQ:13 CR:30 CS:10
+    stack CT:17 CU:29 CV:15
+    stack CW:16 CX:30 CY:15 CZ:8
+    stack AA:21 AB:26 AC:21
+    stack AD:14 AE:8
+    stack AF:14 AG:20 AH:8
+    stack AI:28 AJ:13 AK:21 AL:23
+    stack AM:21 AN:24 AO:19
+    stack AP:9 AQ:13 AR:30 AS:10
+    stack AT:17 AU:29 AV:15
+    stack AW:16 AX:30 AY:15 AZ:8
+    stack BA:11 BB:30 BC:19 BD:9
+    stack BE:21 BF:9
+    stack BG:17 BH:29
+    stack BI:30 BJ:22
+    pickup BI
+
+- **What it did.** With `--time 5m`, "Out of time: no plan was found", and exit code 4.
+- **The right answer.** A plan within seconds, even if it isn't called shortest. This one has 6
+  extra lifts: BF 18→17, BE 18→20, BH 19→18, BE 20→18, BG 19→18, BJ 20→19, and load BI.
+- **Why.** It's minutes of work where seconds would do. Only one container covers BI, and the
+  program itself finds that plan in 0.01 s if it's given just the last four stacks. README.md says
+  that wide or tight bays "tend to get the best plan found". NOTES.md excuses no plan where the
+  plans "are all very long", and this one is short.
+
+Stacks that the plan never touches decide whether the driver gets a sheet:
+
+| Stacks kept | In the default time | With a longer `--time` |
+|-|-|-|
+| The last 4 | Shortest, 6, in 0.01 s | |
+| The last 12 | Out of time | Shortest, 6, after 15 to 19 s |
+| The last 16 | Out of time | Shortest, 6, after 99 s |
+| All 20 | Out of time | Out of time after 300 s |
+
+The bay of 12 stacks was drawn at random, and the wider ones repeat its first stacks. At least six
+other random bays were "Out of time" by default, though four to six of their stacks, or a longer
+search, gave a plan of 7 to 10 extra lifts.
+
+### Known gaps, for the owner to decide
+The verdict warns that a shorter plan may exist, so I don't count this as a bug.
+
+1. **A "Best plan found in time" can be many times too long, with lifts that do nothing.** The last
+   review saw long plans in a small bay whose shortest is long too. This bay's shortest has 9 extra
+   lifts, which takes 26 s, or 0.13 s with stacks 3 to 7 alone. The default time gave 126, and 13 of
+   those can be struck off the sheet, leaving the rest legal. Another bay of one truck got 175 where
+   6 would do, and another's sheet could lose 28 of its 55. Should a driver be handed such a sheet?
+
+       height 5
+       reach 2
+       margin 2
+       stack AA:16 AB:13 AC:8
+       stack AD:18 AE:8 AF:20 AG:15
+       stack AH:17 AI:10 AJ:18 AK:16
+       stack AL:15 AM:28
+       stack AN:15 AO:25 AP:13 AQ:8
+       stack AR:21 AS:8 AT:8
+       stack AU:30 AV:30 AW:23 AX:11
+       stack AY:24 AZ:30 BA:8 BB:9
+       stack BC:17 BD:8 BE:11 BF:15
+       stack BG:16 BH:10 BI:11
+       stack BJ:18 BK:29 BL:8 BM:18
+       pickup AH
