@@ -20,8 +20,9 @@ pub data Lift { weight: Kilograms, from: Size, to: Size?, beneath: List<Kilogram
 // too_heavy means that the crane can't lift the container at all, from or to anywhere.
 pub type Ruling = allowed | too_heavy | too_far | too_high | crushes
 
+// Asking changes nothing in Go. It isn't `readonly` only so that memo.stet can keep the answers.
 pub port CraneRules {
-  check(crane: Crane, lift: Lift) readonly -> Ruling
+  check(crane: Crane, lift: Lift) -> Ruling
     guarded claim (result == :too_heavy) == not crane.can_lift(lift.weight)
     guarded claim (result == :allowed) == crane.allows(lift)
 }

@@ -3,8 +3,10 @@
 // there's a plan, a flood looks for one too.
 import ./bay { Bay }
 import ./beam { Beam }
+import ./crane { CraneRules }
 import ./deepening { Deepening }
 import ./flood { Flood }
+import ./memo { Memo }
 import ./nearest
 import ./obstacle { Obstacle }
 import ./plan { Plan, extra_lifts_in, has_no_plan, needs_at_least }
@@ -82,29 +84,7 @@ fn judge(take best: Plan?, at_least: Int) -> Outcome {
 
 // Turns are measured in steps and not in time, so a search that finishes always gives the same
 // plan.
-pub fn solve(bay: Bay, is_time_up: fn() -> Bool) -> Outcome {
-  // Whenever the clock stops it, what it says is true of this bay.
-  claim result.is_true_of(bay)
-
-  // A plan is for the bay that was asked about, so Plan's claims are about that bay.
-  claim if result is :shortest(plan) | :unproved(plan, _) { plan.bay == bay }
-
-  // A plan is called shortest only if it has no more extra lifts than the search's lower bound.
-  claim if result is :shortest(plan) {
-    last Deepening.lower_bound returned fewest and plan.extra_lifts() == fewest
-  }
-
-  // A bay is called impossible only on evidence, whatever the clock says.
-  claim if result is :impossible(cause) {
-    if cause is none {
-      Deepening.step returned some(:no_plan) or Flood.step returned some(:no_plan)
-    } else {
-      obstacle.find returned some(_)
-    }
-  }
-
-  if obstacle.find(bay) is some(found) { return :impossible(found) }
-
+fn take_turns(bay: Bay, is_time_up: fn() -> Bool) -> Outcome {
   var search = Deepening.new(bay), best: Plan? = none, turn = 0
   var flood: Flood? = Flood.new(bay)
   loop {
@@ -158,6 +138,31 @@ pub fn solve(bay: Bay, is_time_up: fn() -> Bool) -> Outcome {
 
     turn += 1
   }
+}
+
+pub fn solve(bay: Bay, is_time_up: fn() -> Bool) -> Outcome {
+  // Whenever the clock stops it, what it says is true of this bay.
+  claim result.is_true_of(bay)
+
+  // A plan is for the bay that was asked about, so Plan's claims are about that bay.
+  claim if result is :shortest(plan) | :unproved(plan, _) { plan.bay == bay }
+
+  // A plan is called shortest only if it has no more extra lifts than the search's lower bound.
+  claim if result is :shortest(plan) {
+    last Deepening.lower_bound returned fewest and plan.extra_lifts() == fewest
+  }
+
+  // A bay is called impossible only on evidence, whatever the clock says.
+  claim if result is :impossible(cause) {
+    if cause is none {
+      Deepening.step returned some(:no_plan) or Flood.step returned some(:no_plan)
+    } else {
+      obstacle.find returned some(_)
+    }
+  }
+
+  if obstacle.find(bay) is some(found) { return :impossible(found) }
+  with CraneRules = Memo.new(bay.crane) { take_turns(bay, is_time_up) }
 }
 
 // No plan that a driver could find beats one that's called shortest, or a figure for "at least".
