@@ -73,7 +73,7 @@ test "a bay with few positions gets a plan, however long that has to be" {
 }
 
 // The old planner considers every pair of stacks once in each layout.
-test "a tight bay gets a plan or is called impossible, within five times the old planner's work" {
+test "a tight bay gets the old planner's answer, within five times its work" {
   set_time_limit(120s)
   var impossible = 0, planned = 0
   for seed in 0..250 {
@@ -82,14 +82,31 @@ test "a tight bay gets a plan or is called impossible, within five times the old
     tight = made_up.sized_bay(seed, width, height, count, "reach 1\nmargin 10", trucks)
     layouts = [125, 250, 500].first_where(most => made_up.old_finishes(tight, most)) else continue
     outcome = solve_within(tight, 5 * layouts * width * width)
-    if made_up.old_fewest(tight) is none {
+    if made_up.old_fewest(tight) is some(fewest) {
+      expect outcome is :shortest(plan) | :unproved(plan, _) and plan.extra_lifts() == fewest
+      planned += 1
+    } else {
       expect outcome is :impossible(_)
       impossible += Int(outcome is :impossible(none))
-    } else {
-      expect outcome is :shortest(_) | :unproved(_, _)
-      planned += 1
     }
   }
 
   expect impossible >= 20 and planned >= 20
+}
+
+test "it gets that answer even if a beam has found a longer plan first" {
+  tight = bay.parse("""
+    height 4
+    reach 1
+    margin 0
+    stack A:28 B:28 C:22 D:10
+    stack E:29 F:24 G:17
+    stack H:21 I:21 J:18 K:11
+    stack
+    pickup E K
+    """)
+
+  expect made_up.old_fewest(tight) == 25 and not made_up.old_finishes(tight, 700)
+  expect solve_within(tight, 5 * 700 * 4 * 4) is :shortest(plan) | :unproved(plan, _)
+    and plan.extra_lifts() == 25
 }
