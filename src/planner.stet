@@ -1,6 +1,6 @@
 // Runs the searches in turns, and decides what may be said about their results. Deepening raises
-// the lower bound, beams shorten the best plan, and a plan is the shortest once they meet. Until
-// there's a plan, a flood looks for one too.
+// the lower bound, beams shorten the best plan, and a plan is the shortest once they meet. A flood
+// looks for a plan too, and in a tight bay it comes to the best long before they do.
 import ./bay { Bay }
 import ./beam { Beam }
 import ./crane { CraneRules }
@@ -55,6 +55,10 @@ fn replayed(bay: Bay, found: [Shift], steps: Int, is_time_up: fn() -> Bool) -> P
   Plan.replay(bay, position.moves_for(bay, shifts)) catch _ {
     panic("a search proposes only plans that replay")
   }
+}
+
+fn is_shorter(shifts: [Shift], best: Plan?) -> Bool {
+  if best is some(plan) { shifts.size < plan.extra_lifts() } else { true }
 }
 
 fn beam_for(turn: Size, bay: Bay, best: Plan?) -> Beam? {
@@ -124,16 +128,17 @@ fn take_turns(bay: Bay, is_time_up: fn() -> Bool) -> Outcome {
       return :impossible(none)
     }
 
-    // The flood only has to find a first plan, or that there's none. Dropping it frees its memory.
-    if best is not none { flood = none }
     for _ in 0..steps {
       edit running = flood else break
       if is_time_up() { return judge(best, search.lower_bound()) }
 
       finding = running.step() else continue
       if finding is :no_plan { return :impossible(none) }
-      if finding is :plan(shifts) { best = replayed(bay, shifts, steps, is_time_up) }
-      flood = none
+      if finding is :plan(shifts) and is_shorter(shifts, best) {
+        best = replayed(bay, shifts, steps, is_time_up)
+      }
+
+      flood = none  // This frees its memory.
     }
 
     turn += 1
