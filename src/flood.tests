@@ -36,3 +36,10 @@ test "when its memory runs out it gives up, and doesn't say that there's no plan
   expect finish(deadlocked) == :no_plan
   expect finish(deadlocked, memory: each(0, 600)) == :too_many_positions
 }
+
+test "a long plan takes memory for its positions' keys, and not for the positions" {
+  tower = "height 7\nreach 1\nmargin 0\nstack A:7 B:6 C:5 D:4 E:3 F:2 G:1\nstack\nstack\npickup A"
+
+  // It passes through 243 of them, and each would take 528 bytes.
+  expect finish(bay.parse(tower), memory: 100_000) is :plan(shifts) and shifts.size == 243
+}

@@ -11,7 +11,7 @@ spec fn is_ready_in(state: State, bay: Bay) -> Bool {
 spec fn is_followed(state: State, from: Int, to: Int, nodes: [Node], crane: Crane) -> Bool {
   if state.can_shift(crane, from, to) {
     any node in nodes {
-      position.is_as_good(node.position.state(), state.shifted(from, to), crane)
+      position.is_as_good(node.state, state.shifted(from, to), crane)
     }
   }
 }
@@ -36,15 +36,15 @@ spec fn is_explored(state: State, nodes: [Node], crane: Crane) -> Bool {
 
 proof fn no_way_out(nodes: [Node], bay: Bay, lifts: Int) {
   require every node in nodes {
-    is_ready_in(node.position.state(), bay) and is_explored(node.position.state(), nodes, bay.crane)
+    is_ready_in(node.state, bay) and is_explored(node.state, nodes, bay.crane)
   }
 
   decreases max(lifts + 1, 0)
-  claim every node in nodes { not node.position.state().is_solvable(bay.crane, lifts) }
+  claim every node in nodes { not node.state.is_solvable(bay.crane, lifts) }
 
   if lifts >= 0 { no_way_out(nodes, bay, lifts - 1) }
-  if nodes.find_where(node => node.position.state().is_solvable(bay.crane, lifts)) is some(at) {
-    state = nodes[at].position.state()
+  if nodes.find_where(node => node.state.is_solvable(bay.crane, lifts)) is some(at) {
+    state = nodes[at].state
     (from, target) = state.first_move(bay.crane, lifts)
     if target is some(to) { prove is_followed(state, from, to, nodes, bay.crane) }
   }
