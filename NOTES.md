@@ -30,6 +30,8 @@
     number on the list, in the instructions and in the drawings.
 12. Choosing among empty stacks never adds a lift or loses a plan. Plans come as fast with it as
     without, and `--time` holds.
+13. A bay that the old planner solves within a second gets as few lifts in the default time, under
+    either verdict.
 
 ## Other rules
 - A lift into an empty stack goes to the nearest one from which the plan can be finished in as few
@@ -66,4 +68,5 @@
   impossible at once, with "no sequence of allowed lifts serves every truck".
 - An impossible bay with many positions and no plain obstacle is reported as out of time. A hundred
   thousand can be too many for the default time. Past a few hundred thousand, no `--time` may do.
-- A tight bay whose plans are all very long may get no plan in the default time either.
+- A tight bay that's beyond the old planner, and whose plans are all very long, may get no plan in
+  the default time either.

@@ -52,7 +52,8 @@ An extra lift is one that doesn't load a truck. The first line of the output is 
 
 Bad input exits with 2, and lost output with 3. The search stops after 10 seconds, or `--time`.
 Bays of 6 to 10 stacks often get a shortest plan within a second. Wider ones, and those with tight
-limits on reach or weight, tend to get the best plan found. A long search can use about 1 GB.
+limits on reach or weight, tend to get the best plan found. A bay that the old planner solves within
+a second gets as few lifts in the default time. A long search can use about 1 GB.
 
 ## Which empty stack
 A lift that sets a container down in an empty stack goes to the nearest one, counted in stacks from
@@ -103,8 +104,9 @@ stacks, five high, with 24 trucks in slots of four or eight, usually take well u
   src/bound.stet, and by remembering positions.
 - src/beam.stet takes turns with it to find good plans early, and src/obstacle.stet spots bays that
   are plainly impossible.
-- Until there's a plan, src/flood.stet takes turns too, and visits each position once. In a tight
-  bay it finds a first plan, or that there's none. Only deepening shows that a plan is the shortest.
+- src/flood.stet takes turns too, and visits each position once. In a tight bay it finds the best
+  plan, or that there's none. Only deepening shows that a plan is the shortest.
+- src/memo.stet remembers Go's rulings, so that Go is seldom asked about the same lift twice.
 - src/planner.stet runs the turns, and gives the verdict.
 - src/nearest.stet sends the lifts of each plan that's found to the nearest empty stacks. Two empty
   stacks trade places for the rest of the plan, and if reach forbids that, beams plan it again.
@@ -129,6 +131,7 @@ order that the slots allow. That's `is_plan`, in src/plan.stet.
 - Empty stacks are ranked nearest first, and the lower number wins a tie. Choosing among them never
   lengthens a plan that the search has found. That a lift goes to the nearest is only tested.
 - The replay accepts every plan and nothing else, and Go was asked about each lift and allowed it.
+  A remembered answer is the one that Go gave for that very lift.
 - The sheet is made from the plan that the verdict speaks of. It has a drawing of the starting bay,
   and of the bay after each lift, with each container's name and truck number in its place.
 - Each instruction names the container that's lifted, the stack that it's taken from, and the stack
@@ -154,8 +157,9 @@ heavy. If either check fails, the program panics and gives no verdict.
 - That the searches find an answer when they have time. They're compared with the old Go planner on
   bays of up to 8 containers, also when time or memory is short. The built program is compared with
   a plain search on about 100 bays of 18 to 22, with every kind of limit, and with containers that
-  stay. A tight bay of up to 500 layouts has to get a plan, or be called impossible, within five
-  times the old planner's work.
+  stay. A tight bay of up to 500 layouts has to get the old planner's count, or be called
+  impossible, within five times its work. Several dozen tight bays of 12 containers that can move
+  have to get its count within about ten times its time.
 - That they find one with slots. The old planner is run on every allowed order of up to 6 trucks,
   and the plain search on several dozen bays of 18 to 22 containers. Forty bays of 24 trucks, in
   slots of four or eight, have to get a shortest plan in the default time.

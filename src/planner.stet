@@ -128,7 +128,8 @@ fn take_turns(bay: Bay, is_time_up: fn() -> Bool) -> Outcome {
       return :impossible(none)
     }
 
-    for _ in 0..steps {
+    // The flood's steps are the cheapest, so it takes more of them.
+    for _ in 0..2 * steps {
       edit running = flood else break
       if is_time_up() { return judge(best, search.lower_bound()) }
 
