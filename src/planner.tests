@@ -135,3 +135,18 @@ test "a first plan that wanders has no lift that could be left out" {
   expect solve_within(bay.parse(eleven_stacks), 150_000) is :unproved(plan, _)
     and driver.needless_lifts(plan) == []
 }
+
+test "whenever time runs out, no lift of the plan could be left out" {
+  set_time_limit(120s)
+  readings = each(1000, 3000, 9000)
+  var unproved = 0
+  for seed in 0..60 {
+    (trucks, longest_slot) = ([3, 12, 24][seed % 3], [0, 3][seed % 2])
+    tight = made_up.sized_bay(seed, 8, 5, 24, "reach 2\nmargin 10", trucks, longest_slot)
+    :unproved(plan, _) = solve_within(tight, readings) else continue
+    expect driver.needless_lifts(plan) == []
+    unproved += 1
+  }
+
+  expect unproved >= 10
+}

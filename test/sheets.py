@@ -62,32 +62,66 @@ def check_nearest(moves, reach):
             assert max(later) > reach, f"{heading} passes stack {number}"
 
 
+def is_allowed(limits, weights, name, source, target, beneath):
+    return (
+        0 < abs(target - source) <= limits.get("reach", abs(target - source))
+        and len(beneath) < limits["height"]
+        and all(weights[name] - weights[low] <= limits["margin"] for low in beneath)
+    )
+
+
+def can_be_made(lifts, limits, weights, start):
+    """Each lift is a container and its stack, or None for its truck. It's taken from where it is."""
+    stacks = dict(enumerate(map(list, start), 1))
+    places = {name: number for number, stack in stacks.items() for name in stack}
+    for name, target in lifts:
+        source = places[name]
+        if target == source:
+            continue
+        if stacks[source].pop() != name:
+            return False
+        if target:
+            if not is_allowed(limits, weights, name, source, target, stacks[target]):
+                return False
+            stacks[target].append(name)
+            places[name] = target
+    return True
+
+
+def check_needed(lifts, limits, weights, start):
+    assert can_be_made(lifts, limits, weights, start)
+    for at, (_, target) in enumerate(lifts):
+        others = lifts[:at] + lifts[at + 1 :]
+        assert not (target and can_be_made(others, limits, weights, start)), f"drop lift {at + 1}"
+
+
 def replay(sheet, limits, weights, stacks, pickups, slot_size=None):
     verdict, *parts = [part.splitlines() for part in sheet.split("\n\n")]
     calls = parts.pop(0) if slot_size else None
     _legend, start, *lifts = parts
     assert drawn_stacks(start, len(stacks)) == stacks
     loaded, moves, reach = [], [], limits.get("reach", len(stacks))
+    before, lifted = [list(stack) for stack in stacks], []
     for heading, *drawing in lifts:
         truck = next_truck(stacks, pickups, loaded, slot_size or 1)
         pattern = r"Lift \d+ of \d+: (move|load) (\w+) \((\d+) t\) from stack (\d+) \w+ \w+ (\d+)"
         verb, name, weight, source, target = re.fullmatch(pattern, heading).groups()
         assert stacks[int(source) - 1].pop() == name and weights[name] == int(weight), heading
+        lifted.append((name, int(target) if verb == "move" else None))
         if verb == "load":
             assert int(target) == truck and name == pickups[truck - 1], heading
             loaded.append(truck - 1)
         else:
             assert truck is None, heading
             beneath = stacks[int(target) - 1]
-            assert 0 < abs(int(target) - int(source)) <= reach, heading
-            assert len(beneath) < limits["height"], heading
-            assert all(weights[name] - weights[low] <= limits["margin"] for low in beneath), heading
             ends = int(source), int(target)
+            assert is_allowed(limits, weights, name, *ends, beneath), heading
             moves.append((heading, *ends, nearer_stacks(stacks, *ends)))
             beneath.append(name)
         assert drawn_stacks(drawing, len(stacks)) == stacks, heading
     assert len(loaded) == len(pickups)
     check_nearest(moves, reach)
+    check_needed(lifted, limits, weights, before)
     extra = len(lifts) - len(pickups)
     assert f": {extra} extra lift{'' if extra == 1 else 's'}." in verdict[0]
     if slot_size:
