@@ -32,6 +32,8 @@
     without, and `--time` holds.
 13. A bay that the old planner solves within a second gets as few lifts in the default time, under
     either verdict.
+14. No sheet has an extra lift that could be left out: one whose container could stay put, with any
+    later lift taking it from there, and every other lift still allowed, to the same stack or truck.
 
 ## Other rules
 - A lift into an empty stack goes to the nearest one from which the plan can be finished in as few
@@ -39,6 +41,8 @@
   to the very nearest is taken ahead of any other that's as short.
 - Where reach gets in the way, the search for such a plan has only a share of the steps, and stops
   at `--time`. A lift that it hasn't brought nearer stays, even on a "Shortest plan" sheet.
+- A lift counts as one that could be left out also when a later lift only brings its container back.
+  Both go.
 - The rules for stack height, reach and weight in yard/crane.go are the yard's.
 - The crane may move any top container, even one that isn't covering the one due next.
 - The flood's plan is called shortest only once deepening has shown that it is, which can take

@@ -50,6 +50,9 @@ An extra lift is one that doesn't load a truck. The first line of the output is 
 | Impossible | No plan serves every truck. | 1 |
 | Out of time | There's no plan yet, but the bay may have one. | 4 |
 
+No sheet has an extra lift that could just be left out, with its container staying put until a later
+lift takes it from there. That's checked on a sheet of any length, even as time runs out.
+
 Bad input exits with 2, and lost output with 3. The search stops after 10 seconds, or `--time`.
 Bays of 6 to 10 stacks often get a shortest plan within a second. Wider ones, and those with tight
 limits on reach or weight, tend to get the best plan found. A bay that the old planner solves within
@@ -110,6 +113,7 @@ stacks, five high, with 24 trucks in slots of four or eight, usually take well u
 - src/planner.stet runs the turns, and gives the verdict.
 - src/nearest.stet sends the lifts of each plan that's found to the nearest empty stacks. Two empty
   stacks trade places for the rest of the plan, and if reach forbids that, beams plan it again.
+- src/needless.stet strikes off the lifts of each plan that could be left out.
 - src/plan.stet replays every plan from the starting bay before it's printed.
 - src/puzzle.stet, src/solutions.stet and src/proofs/ are only for the proofs, and aren't compiled.
 
@@ -163,6 +167,8 @@ heavy. If either check fails, the program panics and gives no verdict.
 - That they find one with slots. The old planner is run on every allowed order of up to 6 trucks,
   and the plain search on several dozen bays of 18 to 22 containers. Forty bays of 24 trucks, in
   slots of four or eight, have to get a shortest plan in the default time.
+- That no extra lift could be left out. Each is left out in turn, in plans that wander at random, in
+  those of searches that are cut short, and in the sheets for large bays.
 - That a truck is loaded as soon as it can be, with the lowest number first.
 - That lifts go to the nearest empty stack. With no `reach`, every one has to, under both verdicts,
   with or without slots. With `reach`, 1,200 small bays may pass a stack only to save a lift, and

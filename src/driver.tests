@@ -14,9 +14,12 @@ fn works_without(sheet: Plan, left_out: Size) -> Bool {
   var stacks = copy sheet.bay.stacks, moves = List<Move>()
   for at, name in names_lifted(sheet) {
     if at == left_out { continue }
-    from = stacks.find_where(stack => stack.last()?.name == name) else return false
+    from = stacks.find_where(stack => stack.any(container => container.name == name))
+      else panic("a container that's still to be lifted is in the bay")
+
     move = Move { from, to: sheet.moves[at].to }
     if move.to == from { continue }
+    if stacks[from].last()?.name != name { return false }
     _ = plan.apply(edit stacks, move)
     moves.push(move)
   }

@@ -2,18 +2,12 @@
 // can't just leave out the farther ones, since a crane with a short reach may need them.
 import ./bay { Bay }
 import ./beam { Aim, Beam }
-import ./crane { Crane, CraneRules, Lift }
+import ./crane { Crane }
 import ./position { Position, Shift }
 
 const beam_widths = [1, 4, 16, 64, 256, 1024]
 
 type Stopped {}
-
-// Asks Go about a lift that only its distance could rule out.
-fn is_in_reach(crane: Crane, shift: Shift) -> Bool {
-  lift = Lift { weight: 0, from: shift.from, to: shift.to, beneath: [] }
-  CraneRules.check(crane, lift) == :allowed
-}
 
 fn traded(stack: Size, one: Size, other: Size) -> Size {
   if stack == one { other } else if stack == other { one } else { stack }
@@ -28,7 +22,7 @@ fn redirected(crane: Crane, shifts: [Shift], to: Size) -> List<Shift>? {
   var changed = List<Shift>()
   for shift in shifts {
     next = Shift { from: traded(shift.from, far, to), to: traded(shift.to, far, to) }
-    if next != shift and not is_in_reach(crane, next) { return none }
+    if next != shift and not next.is_in_reach(crane) { return none }
     changed.push(next)
   }
 

@@ -8,6 +8,7 @@ import ./deepening { Deepening }
 import ./flood { Flood }
 import ./memo { Memo }
 import ./nearest
+import ./needless
 import ./obstacle { Obstacle }
 import ./plan { Plan, extra_lifts_in, has_no_plan, needs_at_least }
 import ./position { Shift }
@@ -46,11 +47,17 @@ type OutOfTime {}
 fn replayed(bay: Bay, found: [Shift], steps: Int, is_time_up: fn() -> Bool) -> Plan {
   claim result.bay == bay
 
+  // Striking off a lift can clear a nearer stack, and a nearer stack can make a lift needless.
   var steps_left = max(steps, min_steps_for_nearest)
-  shifts = nearest.prefer(bay, found, () => {
-    steps_left -= 1
-    steps_left < 0 or is_time_up()
-  })
+  var shifts = needless.strike_off(bay, found) else found
+  loop {
+    shifts = nearest.prefer(bay, shifts, () => {
+      steps_left -= 1
+      steps_left < 0 or is_time_up()
+    })
+
+    shifts = needless.strike_off(bay, shifts) else break
+  }
 
   Plan.replay(bay, position.moves_for(bay, shifts)) catch _ {
     panic("a search proposes only plans that replay")

@@ -112,6 +112,11 @@ pub fn Position.is_allowed(self, crane: Crane, move: Move) -> Bool {
 pub fn Shift.as_move(self) -> Move { Move { from: @from, to: @to } }
 pub fn Shift.reversed(self) -> Shift { Shift { from: @to, to: @from } }
 
+// Asks Go about a lift that only its distance could rule out.
+pub fn Shift.is_in_reach(self, crane: Crane) -> Bool {
+  CraneRules.check(crane, Lift { weight: 0, from: @from, to: @to, beneath: [] }) == :allowed
+}
+
 spec fn apart(one: Int, other: Int) -> Int { max(one - other, other - one) }
 
 // The stack is fewer stacks away than the one that the shift goes to, or as many and to its left.
