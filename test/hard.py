@@ -4,7 +4,7 @@ from sheets import replay, run
 
 
 def check_lifts(most, limits, layout, pickups):
-    """The bay has to get this few extra lifts, under either verdict. `layout` has a stack a line."""
+    """The bay has to get this few extra lifts, under either verdict."""
     lines = [[word.split(":") for word in line.split()[1:]] for line in layout.strip().splitlines()]
     weights = {name: int(tonnes) for line in lines for name, tonnes in line}
     bay = weights, [[name for name, _ in line] for line in lines], pickups.split()

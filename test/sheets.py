@@ -71,7 +71,7 @@ def is_allowed(limits, weights, name, source, target, beneath):
 
 
 def can_be_made(lifts, limits, weights, start):
-    """Each lift is a container and its stack, or None for its truck. It's taken from where it is."""
+    """Each lift names a container and its new stack, or None for its truck."""
     stacks = dict(enumerate(map(list, start), 1))
     places = {name: number for number, stack in stacks.items() for name in stack}
     for name, target in lifts:
