@@ -93,64 +93,74 @@ fn judge(take best: Plan?, at_least: Int) -> Outcome {
   if plan.extra_lifts() == at_least { :shortest(plan) } else { :unproved(plan, at_least) }
 }
 
-// Turns are measured in steps and not in time, so a search that finishes always gives the same
-// plan.
-fn take_turns(bay: Bay, is_time_up: fn() -> Bool) -> Outcome {
-  var search = Deepening.new(bay), best: Plan? = none, turn = 0
-  var flood: Flood? = Flood.new(bay)
-  loop {
-    // All of the searches' results are for this bay.
-    invariant search.bay() == bay and if best is some(plan) { plan.bay == bay }
-    invariant if flood is some(running) { running.problem() == bay }
+// All the searches of one bay, between their turns.
+type Search { bay: Bay, deepening: Deepening, flood: Flood?, best: Plan? = none, turn: Size = 0 }
+  // All of their results are for this bay.
+  claim @deepening.bay() == @bay and if @best is some(plan) { plan.bay == @bay }
+  claim if @flood is some(running) { running.problem() == @bay }
 
-    var steps = min_steps_per_turn
-    if beam_for(turn, bay, best) is some(beam) {
-      found = beam.search(bay, () => {
-        steps += 1
-        if is_time_up() { fail OutOfTime {} }
-      }) catch _ {
-        return judge(best, search.lower_bound())
-      }
+  claim every method { @bay == old @bay }
 
-      if (found else shifts_to_retry(turn, best)) is some(shifts) {
-        best = replayed(bay, shifts, steps, is_time_up)
-      }
+fn Search.new(bay: Bay) -> Search {
+  Search { bay, deepening: Deepening.new(bay), flood: Flood.new(bay) }
+}
+
+fn Search.so_far(self) -> Outcome { judge(@best, @deepening.lower_bound()) }
+
+// Gives each search a turn, and returns the outcome once that's settled or time is up. Turns are
+// measured in steps and not in time, so a search that finishes always gives the same plan.
+fn Search.take_turn(edit self, is_time_up: fn() -> Bool) -> Outcome? {
+  claim if result is some(outcome) { outcome.is_true_of(@bay) }
+
+  var steps = min_steps_per_turn
+  if beam_for(@turn, @bay, @best) is some(beam) {
+    found = beam.search(@bay, () => {
+      steps += 1
+      if is_time_up() { fail OutOfTime {} }
+    }) catch _ {
+      return @so_far()
     }
 
-    best_lifts = best?.extra_lifts()
-    for _ in 0..steps {
-      // Saying this again keeps the proof short.
-      invariant search.bay() == bay
-
-      if best_lifts == search.lower_bound() or is_time_up() {
-        return judge(best, search.lower_bound())
-      }
-
-      finding = search.step() else continue
-      if finding is :shortest(shifts) {
-        return judge(replayed(bay, shifts, steps, is_time_up), search.lower_bound())
-      }
-
-      if best is not none { panic("a bay with a plan isn't impossible") }
-      return :impossible(none)
+    if (found else shifts_to_retry(@turn, @best)) is some(shifts) {
+      @best = replayed(@bay, shifts, steps, is_time_up)
     }
-
-    // The flood's steps are the cheapest, so it takes more of them.
-    for _ in 0..2 * steps {
-      edit running = flood else break
-      if is_time_up() { return judge(best, search.lower_bound()) }
-
-      finding = running.step() else continue
-      if finding is :no_plan { return :impossible(none) }
-      if finding is :plan(shifts) and is_shorter(shifts, best) {
-        best = replayed(bay, shifts, steps, is_time_up)
-      }
-
-      flood = none  // This frees its memory.
-    }
-
-    turn += 1
   }
+
+  best_lifts = @best?.extra_lifts()
+  for _ in 0..steps {
+    if best_lifts == @deepening.lower_bound() or is_time_up() { return @so_far() }
+
+    finding = @deepening.step() else continue
+    if finding is :shortest(shifts) {
+      @best = replayed(@bay, shifts, steps, is_time_up)
+      return @so_far()
+    }
+
+    if @best is not none { panic("a bay with a plan isn't impossible") }
+    return :impossible(none)
+  }
+
+  // The flood's steps are the cheapest, so it takes more of them.
+  for _ in 0..2 * steps {
+    edit running = @flood else break
+    if is_time_up() { return @so_far() }
+
+    finding = running.step() else continue
+    if finding is :no_plan { return :impossible(none) }
+    if finding is :plan(shifts) and is_shorter(shifts, @best) {
+      @best = replayed(@bay, shifts, steps, is_time_up)
+    }
+
+    @flood = none  // This frees its memory.
+  }
+
+  @turn += 1
+  none
+}
+
+fn take_turns(bay: Bay, is_time_up: fn() -> Bool) -> Outcome {
+  var search = Search.new(bay)
+  loop { return search.take_turn(is_time_up) else continue }
 }
 
 pub fn solve(bay: Bay, is_time_up: fn() -> Bool) -> Outcome {
