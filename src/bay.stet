@@ -10,8 +10,8 @@ pub data Container { name: Text, weight: Kilograms }
 // `slot`.
 pub data Booking { turn: Size, slot: Text? }
 
-// Only `parse` makes one, so each pickup names a container that's in the bay. Trucks are numbered
-// from 0, as their containers are written.
+// Only `parse` and `windows` make one, so each pickup names a container that's in the bay. Trucks
+// are numbered from 0, as their containers are written.
 pub type Bay {
   pub readonly crane: Crane,
   pub readonly stacks: List<List<Container>>,  // each from the ground up
@@ -62,6 +62,22 @@ pub fn Bay.trucks_by_name(self) -> Map<Text, Size> {
   }
 
   trucks
+}
+
+// Each run of this many stacks that holds all the trucks' containers, as a bay of its own, with the
+// place of its first stack. There's none if no truck is due, or if it would be the whole bay.
+pub fn Bay.windows(self, width: Size) -> List<(Size, Bay)> {
+  var windows = List<(Size, Bay)>()
+  if @stacks.size <= width { return windows }
+
+  due = Set.of(@pickups)
+  left = @stacks.find_where(stack => stack.any(one => due.has(one.name))) else return windows
+  right = @stacks.find_last_where(stack => stack.any(one => due.has(one.name))) else return windows
+  for first in max(right + 1 - width, 0)..=min(left, @stacks.size - width) {
+    windows.push((first, Bay { ..self, stacks: @stacks[first..first + width] }))
+  }
+
+  windows
 }
 
 pub data Mistake { line: Int?, message: Text }

@@ -249,3 +249,29 @@ test "a file that has lost lines is read only if it still has each kind that it 
     expect mistake_in(text).ends_with(" isn't in any stack")
   }
 }
+
+// Seven stacks, each with one container, from A to G.
+fn windows_for(pickups: Str, width: Size) -> List<Text> {
+  stacks = "A B C D E F G".words().map(name => "stack {name}:1").join("\n")
+  parse("height 1\n{stacks}\npickup {pickups}").windows(width).map(((first, window)) => {
+    "{first}{window.stacks.map(stack => stack[0].name).join("")}"
+  })
+}
+
+test windows_for {
+  "D", 3   => ["1BCD", "2CDE", "3DEF"]
+  "A", 3   => ["0ABC"]
+  "G F", 3 => ["4EFG"]
+  "E C", 3 => ["2CDE"]
+  "B E", 3 => []
+  "", 3    => []
+  "D", 6   => ["0ABCDEF", "1BCDEFG"]
+  "D", 7   => []
+}
+
+test "a window is the bay that its stacks would be alone" {
+  (limits, due) = ("height 2\nreach 1\nmargin 3", "slot 08:00 C A\npickup B")
+  kept = "stack A:1 B:2\nstack C:3 X:4"
+  expect parse("{limits}\nstack Y:5\n{kept}\nstack\n{due}").windows(2)
+    == [(1, parse("{limits}\n{kept}\n{due}"))]
+}
