@@ -56,7 +56,9 @@ lift takes it from there. That's checked on a sheet of any length, even as time 
 Bad input exits with 2, and lost output with 3. The search stops after 10 seconds, or `--time`.
 Bays of 6 to 10 stacks often get a shortest plan within a second. Wider ones, and those with tight
 limits on reach or weight, tend to get the best plan found. A bay that the old planner solves within
-a second gets as few lifts in the default time. A long search can use about 1 GB.
+a second gets as few lifts in the default time. And a bay of up to 20 stacks, whose trucks'
+containers all stand within five neighboring stacks, gets a plan that's no longer than those five
+alone get in a quarter of a second. A long search can use about 1 GB.
 
 ## Which empty stack
 A lift that sets a container down in an empty stack goes to the nearest one, counted in stacks from
@@ -110,7 +112,8 @@ stacks, five high, with 24 trucks in slots of four or eight, usually take well u
 - src/flood.stet takes turns too, and visits each position once. In a tight bay it finds the best
   plan, or that there's none. Only deepening shows that a plan is the shortest.
 - src/memo.stet remembers Go's rulings, so that Go is seldom asked about the same lift twice.
-- src/planner.stet runs the turns, and gives the verdict.
+- src/planner.stet runs the turns, and gives the verdict. In a wider bay it also searches each run
+  of five stacks that holds all the trucks' containers, as if that were the bay, and takes its plans.
 - src/nearest.stet sends the lifts of each plan that's found to the nearest empty stacks. Two empty
   stacks trade places for the rest of the plan, and if reach forbids that, beams plan it again.
 - src/needless.stet strikes off the lifts of each plan that could be left out.
@@ -164,6 +167,8 @@ heavy. If either check fails, the program panics and gives no verdict.
   stay. A tight bay of up to 500 layouts has to get the old planner's count, or be called
   impossible, within five times its work. Several dozen tight bays of 12 containers that can move
   have to get its count within about ten times its time.
+- That a wide bay does as well as five of its stacks. About sixty tight bays of 6 to 20 stacks get
+  forty times as long as the five alone.
 - That they find one with slots. The old planner is run on every allowed order of up to 6 trucks,
   and the plain search on several dozen bays of 18 to 22 containers. Forty bays of 24 trucks, in
   slots of four or eight, have to get a shortest plan in the default time.

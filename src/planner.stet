@@ -1,6 +1,7 @@
 // Runs the searches in turns, and decides what may be said about their results. Deepening raises
 // the lower bound, beams shorten the best plan, and a plan is the shortest once they meet. A flood
-// looks for a plan too, and in a tight bay it comes to the best long before they do.
+// looks for a plan too, and in a tight bay it comes to the best long before they do. In a wide
+// bay, the few stacks around the trucks' containers are also searched by themselves.
 import ./bay { Bay }
 import ./beam { Beam }
 import ./crane { CraneRules }
@@ -20,6 +21,12 @@ const min_steps_per_turn = 1000
 
 // This is enough to try every way to a nearer empty stack in a small bay.
 const min_steps_for_nearest = 5000
+
+// A window has this many stacks. Each takes one step for every two of the whole bay's, after a head
+// start in which most bays are settled. There can be five at once, so they have less memory.
+const window_width = 5
+const head_start = 20_000
+const window_memory = 1 << 26
 
 // The last two cases mean that time ran out.
 pub type Outcome =
@@ -64,8 +71,12 @@ fn replayed(bay: Bay, found: [Shift], steps: Int, is_time_up: fn() -> Bool) -> P
   }
 }
 
-fn is_shorter(shifts: [Shift], best: Plan?) -> Bool {
-  if best is some(plan) { shifts.size < plan.extra_lifts() } else { true }
+fn beats(extra_lifts: Int, best: Plan?) -> Bool {
+  if best is some(plan) { extra_lifts < plan.extra_lifts() } else { true }
+}
+
+fn shifts_of(plan: Plan) -> List<Shift> {
+  plan.moves.filter_map(move => move.to.map(to => Shift { from: move.from, to }))
 }
 
 fn beam_for(turn: Size, bay: Bay, best: Plan?) -> Beam? {
@@ -83,7 +94,7 @@ fn beam_for(turn: Size, bay: Bay, best: Plan?) -> Beam? {
 // Turns grow longer, so now and then a plan that's still the best has another try at nearer stacks.
 fn shifts_to_retry(turn: Size, best: Plan?) -> List<Shift>? {
   if turn % 4 != 3 { return none }
-  (try best).moves.filter_map(move => move.to.map(to => Shift { from: move.from, to }))
+  shifts_of(try best)
 }
 
 // What can be said so far, given that no plan has fewer than `at_least` extra lifts.
@@ -103,6 +114,10 @@ type Search { bay: Bay, deepening: Deepening, flood: Flood?, best: Plan? = none,
 
 fn Search.new(bay: Bay) -> Search {
   Search { bay, deepening: Deepening.new(bay), flood: Flood.new(bay) }
+}
+
+fn Search.with_memory(bay: Bay, memory: Int) -> Search {
+  Search { bay, deepening: Deepening.new(bay, memory), flood: Flood.new(bay, memory) }
 }
 
 fn Search.so_far(self) -> Outcome { judge(@best, @deepening.lower_bound()) }
@@ -147,7 +162,7 @@ fn Search.take_turn(edit self, is_time_up: fn() -> Bool) -> Outcome? {
 
     finding = running.step() else continue
     if finding is :no_plan { return :impossible(none) }
-    if finding is :plan(shifts) and is_shorter(shifts, @best) {
+    if finding is :plan(shifts) and beats(shifts.size, @best) {
       @best = replayed(@bay, shifts, steps, is_time_up)
     }
 
@@ -158,9 +173,59 @@ fn Search.take_turn(edit self, is_time_up: fn() -> Bool) -> Outcome? {
   none
 }
 
+// Keeps a plan for the stacks from `first` on, if it's the best yet.
+fn Search.adopt(edit self, plan: Plan, first: Size, steps: Int, is_time_up: fn() -> Bool) {
+  if not beats(plan.extra_lifts(), @best) { return }
+  shifts = shifts_of(plan).map(shift => Shift { from: first + shift.from, to: first + shift.to })
+  @best = replayed(@bay, shifts, steps, is_time_up)
+}
+
+// A few stacks of a wide bay, where the searches aren't spread over lifts that are far from any
+// truck. They take the same steps as if those stacks were the bay, and so come to the same plans.
+// Each is a plan for the whole bay too, but what they rule out says nothing about it.
+type Window { first: Size, search: Search, steps: Int = 0 }
+
+fn windows_of(bay: Bay) -> List<Window> {
+  bay.windows(window_width).filter_map(((first, narrow)) => {
+    if obstacle.find(narrow) is not none { return none }
+    Window { first, search: Search.with_memory(narrow, window_memory) }
+  })
+}
+
+// Takes turns until it has had this many steps, and returns whether it may have more to offer.
+fn Window.catch_up(edit self, edit whole: Search, steps: Int, is_time_up: fn() -> Bool) -> Bool {
+  claim whole.bay == old whole.bay
+
+  while beats(@search.deepening.lower_bound(), whole.best) {
+    if @steps >= steps { return true }
+
+    outcome = @search.take_turn(() => {
+      @steps += 1
+      is_time_up()
+    })
+
+    if @search.best is some(plan) { whole.adopt(plan, @first, @steps, is_time_up) }
+    if outcome is not none { break }
+  }
+
+  false
+}
+
 fn take_turns(bay: Bay, is_time_up: fn() -> Bool) -> Outcome {
-  var search = Search.new(bay)
-  loop { return search.take_turn(is_time_up) else continue }
+  var whole = Search.new(bay), windows = windows_of(bay), steps = 0
+  loop {
+    outcome = whole.take_turn(() => {
+      steps += 1
+      is_time_up()
+    })
+
+    if outcome is some(last) { return last }
+
+    share = (steps - head_start) / 2
+    for at in reverse 0..windows.size {
+      if not windows[at].catch_up(edit whole, share, is_time_up) { _ = windows.remove(at) }
+    }
+  }
 }
 
 pub fn solve(bay: Bay, is_time_up: fn() -> Bool) -> Outcome {

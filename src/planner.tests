@@ -132,8 +132,12 @@ const eleven_stacks = """
   """
 
 test "a first plan that wanders has no lift that could be left out" {
-  expect solve_within(bay.parse(eleven_stacks), 150_000) is :unproved(plan, _)
-    and driver.needless_lifts(plan) == []
+  var search = Search.new(bay.parse(eleven_stacks))
+  with CraneRules = Memo.new(search.bay.crane) {
+    while search.best is none { _ = search.take_turn(() => false) }
+  }
+
+  expect search.best is some(plan) and plan.extra_lifts() > 9 and driver.needless_lifts(plan) == []
 }
 
 test "whenever time runs out, no lift of the plan could be left out" {
@@ -149,4 +153,51 @@ test "whenever time runs out, no lift of the plan could be left out" {
   }
 
   expect unproved >= 10
+}
+
+// BI needs six extra lifts, all within these stacks.
+const four_stacks = """
+  stack BA:11 BB:30 BC:19 BD:9
+  stack BE:21 BF:9
+  stack BG:17 BH:29
+  stack BI:30 BJ:22
+  """
+
+// These have no room for a heavy container, but their light ones can be moved in many ways.
+fn busy_stacks(label: Str, count: Size) -> Text {
+  List
+    .filled_by(count, at => "stack {label}{at}a:8 {label}{at}b:8 {label}{at}c:{7 - at % 3}\n")
+    .join("")
+}
+
+test "stacks that a plan doesn't need don't keep it from being found" {
+  (left, right) = each((0, 16), (7, 9), (16, 0))
+  stacks = "{busy_stacks("L", left)}{four_stacks}\n{busy_stacks("R", right)}"
+  wide = bay.parse("height 5\nreach 2\nmargin 0\n{stacks}pickup BI")
+  expect solve_within(wide, 300_000) is :shortest(plan) | :unproved(plan, _)
+    and plan.extra_lifts() <= 6
+}
+
+// What the whole bay has once each of its windows has been searched to the end.
+fn after_windows(wide: Bay) -> Outcome {
+  var whole = Search.new(wide), windows = windows_of(wide)
+  for edit window in windows {
+    expect not window.catch_up(edit whole, Int.max_value(), () => false)
+  }
+
+  whole.so_far()
+}
+
+test "a window's plan goes to a nearer empty stack outside it" {
+  walls = "stack W:1 X:1\nstack Y:1 Z:1"
+  wide = bay.parse("height 2\nstack\nstack A:1 B:1\n{walls}\nstack\nstack C:1\npickup A C")
+  expect after_windows(wide) is :shortest(plan) and shifts_of(plan) == [Shift { from: 1, to: 0 }]
+}
+
+test "a bay isn't impossible because its windows are" {
+  // No M can be lifted, and nothing can go on one without crushing its L.
+  walls = List.filled_by(4, at => "stack L{at}:1 M{at}:40").join("\n")
+  wide = bay.parse("height 3\nmargin 0\ncapacity 9\nstack A:9 X:9 B:9\n{walls}\nstack\npickup A")
+  expect windows_of(wide).size == 1 and after_windows(wide) is :undecided(2)
+  expect solve(wide, () => false) is :shortest(plan) and plan.extra_lifts() == 2
 }
