@@ -184,3 +184,41 @@ test "of two that are equally near, the higher is taken if that saves a lift" {
   expect shortest_shifts(problem)?.size == 3 and made_up.old_fewest(problem) == 3
   expect needed_passes(problem) == 1
 }
+
+test "a small bay keeps to the nearest stacks, though that takes quite other lifts" {
+  problem = bay.parse("""
+    height 4
+    reach 2
+    margin 0
+    stack A:28 B:27 C:11
+    stack
+    stack
+    stack D:10 E:29 F:24
+    stack G:27 H:28 I:13
+    pickup G A B I D F
+    """)
+
+  expect shortest_shifts(problem) is some(shifts)
+    and shifts.size == 8
+    and passes_none(problem, shifts)
+}
+
+test "a small bay keeps to the nearest stacks, though that takes its lifts in another order" {
+  problem = bay.parse("""
+    height 3
+    reach 2
+    margin 0
+    stack A:27
+    stack
+    stack B:15
+    stack C:16 D:20 E:9
+    stack F:16
+    stack G:8 H:25
+    stack I:24 J:27
+    pickup I C B
+    """)
+
+  expect shortest_shifts(problem) is some(shifts)
+    and shifts.size == 5
+    and passes_none(problem, shifts)
+}
