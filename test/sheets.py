@@ -96,6 +96,7 @@ def check_needed(lifts, limits, weights, start):
 
 
 def replay(sheet, limits, weights, stacks, pickups, slot_size=None):
+    """Returns the extra lifts, each with its heading, its two stacks and those that it passes."""
     verdict, *parts = [part.splitlines() for part in sheet.split("\n\n")]
     calls = parts.pop(0) if slot_size else None
     _legend, start, *lifts = parts
@@ -128,6 +129,7 @@ def replay(sheet, limits, weights, stacks, pickups, slot_size=None):
         assert calls == ["Call the trucks in this order"] + [
             f"  truck {at + 1} for {pickups[at]}, slot {slot_time(at, slot_size)}" for at in loaded
         ]
+    return moves
 
 
 def check_sheet(limits, bay, seconds, verdict, slot_size=None):
