@@ -1,9 +1,9 @@
 # Notes
 
 ## Open question
-- With a `reach` line, the nearest empty stack can cost extra lifts. Rules 3, 5 and 8 then win, and
-  the lift goes to a farther one. Nor is a "Best plan found in time" made longer for a nearer stack.
-  Would the yard rather have the extra lifts? "Shortest" would then have to mean something else.
+- Rule 16 counts only plans that load each truck as soon as they can. Keeping a truck waiting would
+  keep its stack from being empty, so that a lift could go past it. Would the yard count that as
+  keeping to the nearest? It's taken to be no better than passing the stack.
 
 ## Rules that must always hold
 1. Every plan replays from the starting bay: each lift takes a container from the top of a stack,
@@ -28,20 +28,22 @@
     or slot line, outside a comment, is in the bay that's planned, in the order written.
 11. The gate's list has every truck, in the order that the sheet loads them. A truck has the same
     number on the list, in the instructions and in the drawings.
-12. Choosing among empty stacks never adds a lift or loses a plan. Plans come as fast with it as
-    without, and `--time` holds.
+12. Choosing among empty stacks never adds a lift or loses a plan. `--time` holds, and plans come
+    as fast with it as without, but for the search that rule 16 needs.
 13. A bay that the old planner solves within a second gets as few lifts in the default time, under
     either verdict.
 14. No sheet has an extra lift that could be left out: one whose container could stay put, with any
     later lift taking it from there, and every other lift still allowed, to the same stack or truck.
 15. If a bay has up to 20 stacks, and five neighboring ones hold all its trucks' containers and alone
     get a plan within a quarter of a second, the bay gets one that's no longer in the default time.
+16. In a bay of up to 8 stacks and 14 containers, a "Shortest plan" passes the nearest empty stack
+    only if every shortest plan does, or if `--time` runs out.
 
 ## Other rules
 - A lift into an empty stack goes to the nearest one from which the plan can be finished in as few
   lifts, and of two that are equally near, to the lower number. A plan in which every such lift goes
   to the very nearest is taken ahead of any other that's as short.
-- Where reach gets in the way, the search for such a plan has only a share of the steps, and stops
+- Outside rule 16, where reach gets in the way, that search has only a share of the steps, and stops
   at `--time`. A lift that it hasn't brought nearer stays, even on a "Shortest plan" sheet.
 - A lift counts as one that could be left out also when a later lift only brings its container back.
   Both go.
@@ -59,8 +61,7 @@
 - A slot with no names still counts: the bay needs no pickup line, and the next slot has to be
   later.
 - A bay with neither a pickup nor a slot line is told "there's no pickup line", and only if it has
-  no other mistake. A file that's cut off after its first `pickup` word or slot time can't be told
-  from a shorter order, and is planned as one.
+  no other mistake.
 - A slot line's time is checked before its names.
 - A `#` and a digit after a word are reported ahead of that line's other mistakes. Only ASCII white
   space parts words, so a no-break space before the `#` counts as a word.

@@ -66,9 +66,14 @@ where it's lifted. Of two that are equally near, it takes the lower number. A st
 lifts have cleared counts too. The plan may still set a container on top of another, near or far.
 
 The one exception needs a `reach` line. Taking the nearest stack can put a later lift out of reach,
-and it's never worth an extra lift. So the planner looks for another plan that's as short and keeps
-to the nearest stacks. If it finds none, the container goes to the nearest empty stack that costs no
-lift. That search is brief, so in a large bay, or as time runs out, it can miss a nearer stack.
+and it's never worth an extra lift, under either verdict. So the planner looks for another plan
+that's as short and keeps to the nearest stacks. If it finds none, the container goes to the nearest
+empty stack that it finds to cost no lift.
+
+In a bay of up to 8 stacks and 14 containers, it tries every shortest plan. So a "Shortest plan"
+passes the nearest stack only if they all do, or if `--time` runs out. With more stacks or more
+containers, or for a "Best plan found in time", the search is brief, and can miss a nearer stack.
+It then takes about as many steps as the turn of the search that found the plan, and at least 5,000.
 
 ## Time slots
 The gate may call the trucks of one slot in any order, so the plan chooses it.
@@ -115,7 +120,8 @@ stacks, five high, with 24 trucks in slots of four or eight, usually take well u
 - src/planner.stet runs the turns, and gives the verdict. In a wider bay it also searches each run
   of five stacks that holds all the trucks' containers, as if that were the bay, and takes its plans.
 - src/nearest.stet sends the lifts of each plan that's found to the nearest empty stacks. Two empty
-  stacks trade places for the rest of the plan, and if reach forbids that, beams plan it again.
+  stacks trade places for the rest of the plan, and if reach forbids that, beams plan it again. If
+  a small bay's shortest plan still passes a stack, a depth-first search tries all the others.
 - src/needless.stet strikes off the lifts of each plan that could be left out.
 - src/plan.stet replays every plan from the starting bay before it's printed.
 - src/puzzle.stet, src/solutions.stet and src/proofs/ are only for the proofs, and aren't compiled.
@@ -177,8 +183,8 @@ heavy. If either check fails, the program panics and gives no verdict.
 - That a truck is loaded as soon as it can be, with the lowest number first.
 - That lifts go to the nearest empty stack. With no `reach`, every one has to, under both verdicts,
   with or without slots. With `reach`, 1,200 small bays may pass a stack only to save a lift, and
-  large ones only if trading the two stacks would put a later lift out of reach. But a few other
-  small bays do pass a stack and save nothing, even with time to spare (see REVIEWS.md).
+  large ones only if trading the two stacks would put a later lift out of reach. Another 1,000,
+  of up to 8 stacks and 14 containers, may pass one only if a plain search finds no way round it.
 - That the search stops on time, with or without `--time`, and with a slot of 60,000 trucks, and
   only says that time ran out when it has.
 - Reading weights and limits, that a good bay is accepted, and that a bad or early slot time, or a

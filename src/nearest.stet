@@ -2,10 +2,18 @@
 // can't just leave out the farther ones, since a crane with a short reach may need them.
 import ./bay { Bay }
 import ./beam { Aim, Beam }
+import ./bound
 import ./crane { Crane }
 import ./position { Position, Shift }
 
 const beam_widths = [1, 4, 16, 64, 256, 1024]
+
+// In a bay up to this size, every way to keep to the nearest stacks is tried.
+const max_small_stacks = 8
+const max_small_containers = 14
+
+// This many positions take a few hundred megabytes. Past it, that search just repeats work.
+const max_remembered = 1 << 21
 
 type Stopped {}
 
@@ -111,4 +119,59 @@ pub fn prefer(bay: Bay, found: [Shift], must_stop: fn() -> Bool) -> List<Shift> 
   }
 
   shifts
+}
+
+// A position on the current path, and the shifts that have yet to be tried from it, last first.
+data Branch { position: Position, untried: List<Shift> }
+
+fn branch_at(take position: Position) -> Branch {
+  var untried = List<Shift>()
+  for from, stack in reverse position.stacks {
+    for to in reverse 0..position.stacks.size {
+      shift = Shift { from, to }
+      if stack.is_empty() or to == from or not position.nearer_stacks(shift).is_empty() { continue }
+      untried.push(shift)
+    }
+  }
+
+  Branch { position, untried }
+}
+
+// Searches depth first through every plan of up to this many extra lifts that passes no stack.
+fn plan_passing_none(bay: Bay, max_lifts: Int, is_time_up: fn() -> Bool) -> List<Shift>? {
+  var branches: List<Branch> = [branch_at(Position.ready(bay))], path = List<Shift>()
+  var fewest_to = Map<List<u8>, Int>()
+  while not branches[path.size].position.is_done() {
+    if is_time_up() { return none }
+
+    edit branch = branches[path.size]
+    shift = branch.untried.pop() else {
+      _ = try path.pop()
+      _ = branches.pop()
+      continue
+    }
+
+    lifts = path.size + 1
+    if lifts + bound.lifts_needed_after(edit branch.position, shift) > max_lifts { continue }
+    if not branch.position.is_allowed(bay.crane, shift.as_move()) { continue }
+
+    next = branch.position.after(bay.crane, shift)
+    key = next.key()
+    if fewest_to.get(key) is some(known) and known <= lifts { continue }
+    if fewest_to.size < max_remembered { fewest_to[key] = lifts }
+    path.push(shift)
+    branches.push(branch_at(next))
+  }
+
+  path
+}
+
+// If a small bay's plan passes a nearer stack, finds one that's no longer and passes none. It only
+// misses one if time runs out.
+pub fn insist(bay: Bay, shifts: [Shift], is_time_up: fn() -> Bool) -> List<Shift>? {
+  is_small = bay.stacks.size <= max_small_stacks
+    and bay.stacks.sum(stack => stack.size) <= max_small_containers
+
+  if not is_small or passes_none(bay, shifts) { return none }
+  plan_passing_none(bay, shifts.size, is_time_up)
 }

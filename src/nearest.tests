@@ -222,3 +222,23 @@ test "a small bay keeps to the nearest stacks, though that takes its lifts in an
     and shifts.size == 5
     and passes_none(problem, shifts)
 }
+
+test "the full search finds a plan that passes no stack just when there is one" (seed: Int) {
+  problem = made_up.roomy_bay(seed, each("reach 1\nmargin 0", "reach 2\nmargin 0"))
+  for lifts in 0..=4 {
+    found = plan_passing_none(problem, lifts, () => false)
+    expect (found is not none)
+      == can_finish(Position.ready(problem), problem.crane, lifts, may_pass: false)
+
+    shifts = found else continue
+    expect passes_none(problem, shifts)
+    expect Plan.replay(problem, position.moves_for(problem, shifts)).extra_lifts() <= lifts
+  }
+}
+
+test "the full search stops when time is up" {
+  problem = bay.parse("height 2\nstack A:1 B:1\nstack\nstack\npickup A")
+  far = [Shift { from: 0, to: 2 }]
+  expect insist(problem, far, () => false) == [Shift { from: 0, to: 1 }]
+  expect insist(problem, far, () => true) is none
+}

@@ -19,7 +19,7 @@ import ./position { Shift }
 const beam_turns = 26
 const min_steps_per_turn = 1000
 
-// This is enough to try every way to a nearer empty stack in a small bay.
+// Even a plan that's found at once gets this many steps to look for nearer empty stacks.
 const min_steps_for_nearest = 5000
 
 // A window has this many stacks. Each takes one step for every two of the whole bay's, after a head
@@ -228,6 +228,13 @@ fn take_turns(bay: Bay, is_time_up: fn() -> Bool) -> Outcome {
   }
 }
 
+// Once a plan is known to be the shortest, the rest of the time may go on finding a nearer one.
+fn with_nearest_stacks(take outcome: Outcome, is_time_up: fn() -> Bool) -> Outcome {
+  :shortest(plan) = outcome else return outcome
+  shifts = nearest.insist(plan.bay, shifts_of(plan), is_time_up) else return outcome
+  judge(replayed(plan.bay, shifts, 0, is_time_up), plan.extra_lifts())
+}
+
 pub fn solve(bay: Bay, is_time_up: fn() -> Bool) -> Outcome {
   // Whenever the clock stops it, what it says is true of this bay.
   claim result.is_true_of(bay)
@@ -250,7 +257,9 @@ pub fn solve(bay: Bay, is_time_up: fn() -> Bool) -> Outcome {
   }
 
   if obstacle.find(bay) is some(found) { return :impossible(found) }
-  with CraneRules = Memo.new(bay.crane) { take_turns(bay, is_time_up) }
+  with CraneRules = Memo.new(bay.crane) {
+    with_nearest_stacks(take_turns(bay, is_time_up), is_time_up)
+  }
 }
 
 // No plan that a driver could find beats one that's called shortest, or a figure for "at least".
