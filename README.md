@@ -29,6 +29,9 @@ A bay looks like this. `reach`, `capacity` and `margin` may be left out, and the
 
 A bay with no `pickup` or `slot` line is refused. If no truck is due, write `pickup` with no names.
 
+**A bay has no end marker.** A file that's cut off among its trucks is planned as a shorter order,
+with no warning. So check that the sheet loads the last truck.
+
 A `#` starts a comment. But if a line's first `#` comes after a word and has a digit right after it,
 as in `pickup B #1 A #2`, the bay is refused. To make that a comment, put a space after the `#`.
 
