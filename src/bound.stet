@@ -13,7 +13,7 @@ pub spec fn is_bound(state: State, needed: Int) -> Bool {
 
 // One lift for each blocker, and one more for each blocked layer.
 pub fn lifts_needed(position: Position) -> Int {
-  claim is_bound(position.state(), result)
+  claim is_bound(position.state(), result) and result >= 0
 
   position.blockers + blocked_layers(position)
 }
@@ -21,7 +21,7 @@ pub fn lifts_needed(position: Position) -> Int {
 // The same, after a shift. It leaves the position as it was, and edits it only to save a copy.
 pub fn lifts_needed_after(edit position: Position, shift: Shift) -> Int {
   spec before = (old position).state()
-  claim position == old position
+  claim position == old position and result >= 0
   claim before.has_top(shift.from)
     and shift.to < before.stacks.size
     and is_bound(before.shifted(shift.from, shift.to), result)
@@ -56,7 +56,7 @@ pub fn blockers_after(position: Position, shift: Shift) -> Int {
 // them off from the top. The idea is from Jin and Tanaka's exact algorithm for this problem (2023).
 fn blocked_layers(position: Position) -> Int {
   spec state = position.state()
-  claim is_bound(state, position.blockers + result)
+  claim is_bound(state, position.blockers + result) and result >= 0
 
   var heights = position.stacks.map(stack => stack.size), layers = 0
   spec var found: List<List<Int>> = []

@@ -138,10 +138,14 @@ fn branch_at(take position: Position) -> Branch {
 }
 
 // Searches depth first through every plan of up to this many extra lifts that passes no stack.
-fn plan_passing_none(bay: Bay, max_lifts: Int, is_time_up: fn() -> Bool) -> List<Shift>? {
+fn plan_passing_none(bay: Bay, max_lifts: Size, is_time_up: fn() -> Bool) -> List<Shift>? {
+  claim if result is some(shifts) { shifts.size <= max_lifts }
+
   var branches: List<Branch> = [branch_at(Position.ready(bay))], path = List<Shift>()
   var fewest_to = Map<List<u8>, Int>()
   while not branches[path.size].position.is_done() {
+    invariant path.size <= max_lifts
+
     if is_time_up() { return none }
 
     edit branch = branches[path.size]
@@ -169,6 +173,8 @@ fn plan_passing_none(bay: Bay, max_lifts: Int, is_time_up: fn() -> Bool) -> List
 // If a small bay's plan passes a nearer stack, finds one that's no longer and passes none. It only
 // misses one if time runs out.
 pub fn insist(bay: Bay, shifts: [Shift], is_time_up: fn() -> Bool) -> List<Shift>? {
+  claim if result is some(nearer) { nearer.size <= shifts.size }
+
   is_small = bay.stacks.size <= max_small_stacks
     and bay.stacks.sum(stack => stack.size) <= max_small_containers
 

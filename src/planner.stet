@@ -126,6 +126,13 @@ fn Search.so_far(self) -> Outcome { judge(@best, @deepening.lower_bound()) }
 // measured in steps and not in time, so a search that finishes always gives the same plan.
 fn Search.take_turn(edit self, is_time_up: fn() -> Bool) -> Outcome? {
   claim if result is some(outcome) { outcome.is_true_of(@bay) }
+  claim if result is some(:shortest(plan)) {
+    last Deepening.lower_bound returned fewest and plan.extra_lifts() == fewest
+  }
+
+  claim if result is some(:impossible(cause)) {
+    cause is none and (Deepening.step returned some(:no_plan) or Flood.step returned some(:no_plan))
+  }
 
   var steps = min_steps_per_turn
   if beam_for(@turn, @bay, @best) is some(beam) {
@@ -212,6 +219,15 @@ fn Window.catch_up(edit self, edit whole: Search, steps: Int, is_time_up: fn() -
 }
 
 fn take_turns(bay: Bay, is_time_up: fn() -> Bool) -> Outcome {
+  claim result.is_true_of(bay)
+  claim if result is :shortest(plan) {
+    last Deepening.lower_bound returned fewest and plan.extra_lifts() == fewest
+  }
+
+  claim if result is :impossible(cause) {
+    cause is none and (Deepening.step returned some(:no_plan) or Flood.step returned some(:no_plan))
+  }
+
   var whole = Search.new(bay), windows = windows_of(bay), steps = 0
   loop {
     outcome = whole.take_turn(() => {
@@ -230,9 +246,17 @@ fn take_turns(bay: Bay, is_time_up: fn() -> Bool) -> Outcome {
 
 // Once a plan is known to be the shortest, the rest of the time may go on finding a nearer one.
 fn with_nearest_stacks(take outcome: Outcome, is_time_up: fn() -> Bool) -> Outcome {
+  claim result == old outcome
+    or (old outcome is :shortest(plan)
+      and result is :shortest(nearer)
+      and nearer.bay == plan.bay
+      and nearer.extra_lifts() == plan.extra_lifts())
+
   :shortest(plan) = outcome else return outcome
   shifts = nearest.insist(plan.bay, shifts_of(plan), is_time_up) else return outcome
-  judge(replayed(plan.bay, shifts, 0, is_time_up), plan.extra_lifts())
+  nearer = replayed(plan.bay, shifts, 0, is_time_up)
+  if nearer.extra_lifts() != plan.extra_lifts() { panic("a nearer plan is just as short") }
+  :shortest(nearer)
 }
 
 pub fn solve(bay: Bay, is_time_up: fn() -> Bool) -> Outcome {
