@@ -67,13 +67,14 @@
   space parts words, so a no-break space before the `#` counts as a word.
 - Names are case-sensitive, in visible ASCII without `:` or `#`. Weights have up to three decimals.
 - A search that finishes gives the same plan each time. One that runs out of time may not.
-- `--time` limits the search, and not reading the bay or printing the sheet. Nor does it interrupt
-  a run of trucks that need no digging, which takes seconds if there are tens of thousands of both
-  trucks and stacks. A slot's run is quicker, and takes a second or two for each hundred thousand.
+- `--time` limits the search, and not reading the bay, striking needless lifts off a plan or
+  printing the sheet. Nor does it interrupt a run of trucks that need no digging, which takes
+  seconds if there are tens of thousands of both trucks and stacks. A slot's run is quicker, and
+  takes a second or two for each hundred thousand.
 - A container in a slot is named as having no room only if it would have none as the slot's last
   truck. If every order lacks room, but not for one such container, the bay is still called
   impossible at once, with "no sequence of allowed lifts serves every truck".
-- An impossible bay with many positions and no plain obstacle is reported as out of time. A hundred
-  thousand can be too many for the default time. Past a few hundred thousand, no `--time` may do.
+- An impossible bay with many positions and no plain obstacle is reported as out of time. Several
+  hundred thousand can be too many for the default time. Past a million or two, no `--time` may do.
 - A tight bay that's beyond the old planner, and whose plans are all very long, may get no plan in
   the default time either.

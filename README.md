@@ -61,7 +61,8 @@ Bays of 6 to 10 stacks often get a shortest plan within a second. Wider ones, an
 limits on reach or weight, tend to get the best plan found. A bay that the old planner solves within
 a second gets as few lifts in the default time. And a bay of up to 20 stacks, whose trucks'
 containers all stand within five neighboring stacks, gets a plan that's no longer than those five
-alone get in a quarter of a second. A long search can use about 1 GB.
+alone get in a quarter of a second. A search can use a few hundred MB in the default time, and
+a long one 1 to 2 GB.
 
 ## Which empty stack
 A lift that sets a container down in an empty stack goes to the nearest one, counted in stacks from
@@ -76,7 +77,7 @@ empty stack that it finds to cost no lift.
 In a bay of up to 8 stacks and 14 containers, it tries every shortest plan. So a "Shortest plan"
 passes the nearest stack only if they all do, or if `--time` runs out. With more stacks or more
 containers, or for a "Best plan found in time", the search is brief, and can miss a nearer stack.
-It then takes about as many steps as the turn of the search that found the plan, and at least 5,000.
+It then has about as many steps as it took to find the plan, and at least 5,000.
 
 ## Time slots
 The gate may call the trucks of one slot in any order, so the plan chooses it.
@@ -181,8 +182,9 @@ heavy. If either check fails, the program panics and gives no verdict.
 - That they find one with slots. The old planner is run on every allowed order of up to 6 trucks,
   and the plain search on several dozen bays of 18 to 22 containers. Forty bays of 24 trucks, in
   slots of four or eight, have to get a shortest plan in the default time.
-- That no extra lift could be left out. Each is left out in turn, in plans that wander at random, in
-  those of searches that are cut short, and in the sheets for large bays.
+- That no extra lift could be left out, and that striking lifts off makes a plan shorter. Each lift
+  is left out in turn, in plans that wander at random, in those of searches that are cut short, and
+  in the sheets for large bays.
 - That a truck is loaded as soon as it can be, with the lowest number first.
 - That lifts go to the nearest empty stack. With no `reach`, every one has to, under both verdicts,
   with or without slots. With `reach`, 1,200 small bays may pass a stack only to save a lift, and

@@ -49,8 +49,8 @@ pub spec fn Outcome.is_true_of(self, bay: Bay) -> Bool {
 
 type OutOfTime {}
 
-// Makes a plan of what a search has found. Looking for nearer empty stacks may take as many steps
-// as the turn that found it.
+// Makes a plan of what a search has found, with no needless lift. Looking for nearer empty stacks
+// may take as many steps as finding it did.
 fn replayed(bay: Bay, found: [Shift], steps: Int, is_time_up: fn() -> Bool) -> Plan {
   claim result.bay == bay
 
