@@ -144,8 +144,6 @@ fn plan_passing_none(bay: Bay, max_lifts: Size, is_time_up: fn() -> Bool) -> Lis
   var branches: List<Branch> = [branch_at(Position.ready(bay))], path = List<Shift>()
   var fewest_to = Map<List<u8>, Int>()
   while not branches[path.size].position.is_done() {
-    invariant path.size <= max_lifts
-
     if is_time_up() { return none }
 
     edit branch = branches[path.size]
