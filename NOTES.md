@@ -34,8 +34,9 @@
     either verdict.
 14. No sheet has an extra lift that could be left out: one whose container could stay put, with any
     later lift taking it from there, and every other lift still allowed, to the same stack or truck.
-15. If a bay has up to 20 stacks, and five neighboring ones hold all its trucks' containers and alone
-    get a plan within a quarter of a second, the bay gets one that's no longer in the default time.
+15. If a bay has up to 20 stacks, and five neighboring ones hold all its trucks' containers and
+    alone get a plan within a quarter of a second, the bay gets one that's no longer, in the default
+    time and under either verdict.
 16. In a bay of up to 8 stacks and 14 containers, a "Shortest plan" passes the nearest empty stack
     only if every shortest plan does, or if `--time` runs out.
 

@@ -122,7 +122,7 @@ stacks, five high, with 24 trucks in slots of four or eight, usually take well u
   plan, or that there's none. Only deepening shows that a plan is the shortest.
 - src/memo.stet remembers Go's rulings, so that Go is seldom asked about the same lift twice.
 - src/planner.stet runs the turns, and gives the verdict. In a wider bay it also searches each run
-  of five stacks that holds all the trucks' containers, as if that were the bay, and takes its plans.
+  of five stacks that holds all the trucks' containers, as if that were the bay, for its plans.
 - src/nearest.stet sends the lifts of each plan that's found to the nearest empty stacks. Two empty
   stacks trade places for the rest of the plan, and if reach forbids that, beams plan it again. If
   a small bay's shortest plan still passes a stack, a depth-first search tries all the others.
