@@ -1,0 +1,99 @@
+// How the command reads a bay, and which bays it refuses.
+import server/scenarios { CommandResult, run_command }
+import ../main { refusal, with_tool }
+
+const numbered_comment = "a comment can't start with # and a digit; put a space after the #"
+
+test "a truck number isn't taken for a comment" with scenarios {
+  with_tool(() => {
+    expect run_command("", input: "height 2\nstack A:10 B:10\nstack\npickup B #1 A #2\n")
+      == refusal("line 4: {numbered_comment}")
+
+    scenarios.write_file("bay.txt", "# north bay\nheight 2\nstack A:10#2 B:10\nstack\npickup A\n")
+    expect run_command("bay.txt") == refusal("line 3: {numbered_comment}")
+  })
+}
+
+test "any other # starts a comment" with scenarios {
+  text = """
+    #1 crane
+      #2 bay
+    height 2 #two
+    stack A:10 B:10 # 2 boxes
+    stack #
+    pickup B A # trucks #1 and #2
+
+    """
+
+  printed = """
+    Shortest plan: 0 extra lifts. No plan has fewer.
+
+    [A #2] is container A, for truck 2.  >A #2< has just been set down.  (  ) is where it was.
+
+    Starting bay
+      2 | [B #1]   .
+      1 | [A #2]   .
+        +--------------
+            1      2
+
+    Lift 1 of 2: load B (10 t) from stack 1 onto truck 1
+      2 | (    )   .
+      1 | [A #2]   .
+        +--------------
+            1      2
+
+    Lift 2 of 2: load A (10 t) from stack 1 onto truck 2
+      2 |   .      .
+      1 | (    )   .
+        +--------------
+            1      2
+
+    """
+
+  with_tool(() => {
+    expect run_command("", input: text) == CommandResult { stdout: printed }
+  })
+}
+
+test "a bay with no pickup line is refused, after any other mistake" with scenarios {
+  with_tool(() => {
+    stacks = "stack A:10 B:10\nstack\n"
+    expect run_command("", input: "height 2\n{stacks}") == refusal("there's no pickup line")
+    expect run_command("", input: "height 2\n{stacks}# pickup B A\n")
+      == refusal("there's no pickup line")
+    expect run_command("", input: "height 1\n{stacks}")
+      == refusal("line 2: this stack is 2 high, and the limit is 1")
+  })
+}
+
+test "a pickup line with no names gets a plan of no lifts" with scenarios {
+  text = "height 2\nstack A:10 B:10\nstack\npickup\n"
+  printed = """
+    Shortest plan: 0 extra lifts. No plan has fewer.
+
+    [A #2] is container A, for truck 2.  >A #2< has just been set down.  (  ) is where it was.
+
+    Starting bay
+      2 | [B]  .
+      1 | [A]  .
+        +--------
+           1   2
+
+    """
+
+  with_tool(() => {
+    expect run_command("", input: text) == CommandResult { stdout: printed }
+  })
+}
+
+test "a bad slot is refused" with scenarios {
+  with_tool(() => {
+    stacks = "height 2\nstack A:10 B:10\nstack\n"
+    expect run_command("", input: "{stacks}slot A B\n")
+      == refusal("line 4: slot takes a time first, as in slot 08:30 A B")
+    expect run_command("", input: "{stacks}slot 08:30 A\npickup B\nslot 08:00 A\n")
+      == refusal("line 6: slot 08:00 isn't later than slot 08:30")
+    expect run_command("", input: "{stacks}pickup B\nslot 08:00 A B\n")
+      == refusal("line 5: B is picked up twice")
+  })
+}
