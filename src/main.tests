@@ -18,6 +18,7 @@ pub fn expect_sheet(text: Str, printed: Text) {
     scenarios.write_file("bay.txt", text)
     expect run_command("bay.txt") == CommandResult { stdout: printed }
     expect run_command("", input: text) == CommandResult { stdout: printed }
+    expect run_command("-", input: text) == CommandResult { stdout: printed }
   })
 }
 
@@ -61,6 +62,7 @@ test "a plan that isn't proved shortest isn't called so" {
 test "bad input is refused" with scenarios {
   with_tool(() => {
     expect run_command("x") == refusal("\"x\": no such file or folder")
+    expect run_command("north.txt") == refusal("\"north.txt\": no such file or folder")
     expect run_command("", input: "") == refusal("there's no height line")
     expect run_command("", input: buried + "pickup Z") == refusal("line 5: Z isn't in any stack")
     expect run_command("--time soon bay").exit_code == 2

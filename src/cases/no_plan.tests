@@ -34,6 +34,16 @@ test "an obstacle is named, with no search" with scenarios {
   })
 }
 
+test "a container has no room if the other stacks can take only some of its cover" with scenarios {
+  with_tool(() => {
+    text = "height 3\nstack A:10 X:10 Y:10\nstack Z:10 B:10\npickup A B\n"
+    expect run_command("", input: text) == CommandResult {
+      exit_code: 1,
+      stdout: "Impossible: the other stacks have no room for what's on top of A.\n",
+    }
+  })
+}
+
 test "no container is blamed for a jam unless it has no room in any order" with scenarios {
   with_tool(() => {
     stacks = "height 2\nstack A:1 X:1\nstack B:1 Y:1\n"

@@ -1,8 +1,48 @@
 // How the command reads a bay, and which bays it refuses.
 import server/scenarios { CommandResult, run_command }
-import ../main { refusal, with_tool }
+import ../main { expect_sheet, refusal, with_tool }
 
 const numbered_comment = "a comment can't start with # and a digit; put a space after the #"
+
+test "a file from Windows is read, with its lines in any order and decimal weights" with scenarios {
+  text = "\u{feff}height 3\r\ncapacity 20.5\r\nmargin 0.5\r\npickup A\r\n"
+    + "stack\tA:4 B:20.500\r\nstack C:19.999\r\nstack H:40 D:20\r\npickup C\r\n"
+
+  expect_sheet(text, """
+    Shortest plan: 1 extra lift. No plan has fewer.
+
+    [A #2] is container A, for truck 2.  >A #2< has just been set down.  (  ) is where it was.
+
+    Starting bay
+      3 |   .      .      .
+      2 | [B   ]   .    [D   ]
+      1 | [A #1] [C #2] [H   ]
+        +---------------------
+            1      2      3
+
+    Lift 1 of 3: move B (20.5 t) from stack 1 to stack 3
+      3 |   .      .    >B   <
+      2 | (    )   .    [D   ]
+      1 | [A #1] [C #2] [H   ]
+        +---------------------
+            1      2      3
+
+    Lift 2 of 3: load A (4 t) from stack 1 onto truck 1
+      3 |   .      .    [B   ]
+      2 |   .      .    [D   ]
+      1 | (    ) [C #2] [H   ]
+        +---------------------
+            1      2      3
+
+    Lift 3 of 3: load C (19.999 t) from stack 2 onto truck 2
+      3 |   .      .    [B   ]
+      2 |   .      .    [D   ]
+      1 |   .    (    ) [H   ]
+        +---------------------
+            1      2      3
+
+    """)
+}
 
 test "a truck number isn't taken for a comment" with scenarios {
   with_tool(() => {

@@ -1,6 +1,6 @@
 // Which empty stack a container goes to when the nearest can put a later lift out of reach.
 import server/scenarios
-import ../main { expect_lifts }
+import ../main { expect_lifts, expect_sheet }
 
 test "other lifts are made if that lets a container take the lower of two stacks" with scenarios {
   text = """
@@ -131,4 +131,130 @@ test "with slots, the lower of two stacks is passed if every shortest plan passe
       Lift 7 of 7: load B (25 t) from stack 2 onto truck 4
       """,
   )
+}
+
+// Lift 6 passes stack 2. It would pass no empty stack if C were left there, and loaded after it.
+test "no truck is kept waiting so that its stack isn't empty" with scenarios {
+  text = """
+    height 4
+    reach 1
+    margin 0
+    stack A:18 B:15
+    stack C:6 D:17 E:7
+    stack F:9 G:28 H:28 I:15
+    stack
+    pickup D I C A F B
+
+    """
+
+  expect_sheet(text, """
+    Shortest plan: 6 extra lifts. No plan has fewer.
+
+    [A #2] is container A, for truck 2.  >A #2< has just been set down.  (  ) is where it was.
+
+    Starting bay
+      4 |   .      .    [I #2]   .
+      3 |   .    [E   ] [H   ]   .
+      2 | [B #6] [D #1] [G   ]   .
+      1 | [A #4] [C #3] [F #5]   .
+        +----------------------------
+            1      2      3      4
+
+    Lift 1 of 12: move I (15 t) from stack 3 to stack 4
+      4 |   .      .    (    )   .
+      3 |   .    [E   ] [H   ]   .
+      2 | [B #6] [D #1] [G   ]   .
+      1 | [A #4] [C #3] [F #5] >I #2<
+        +----------------------------
+            1      2      3      4
+
+    Lift 2 of 12: move E (7 t) from stack 2 to stack 3
+      4 |   .      .    >E   <   .
+      3 |   .    (    ) [H   ]   .
+      2 | [B #6] [D #1] [G   ]   .
+      1 | [A #4] [C #3] [F #5] [I #2]
+        +----------------------------
+            1      2      3      4
+
+    Lift 3 of 12: load D (17 t) from stack 2 onto truck 1
+      4 |   .      .    [E   ]   .
+      3 |   .      .    [H   ]   .
+      2 | [B #6] (    ) [G   ]   .
+      1 | [A #4] [C #3] [F #5] [I #2]
+        +----------------------------
+            1      2      3      4
+
+    Lift 4 of 12: load I (15 t) from stack 4 onto truck 2
+      4 |   .      .    [E   ]   .
+      3 |   .      .    [H   ]   .
+      2 | [B #6]   .    [G   ]   .
+      1 | [A #4] [C #3] [F #5] (    )
+        +----------------------------
+            1      2      3      4
+
+    Lift 5 of 12: load C (6 t) from stack 2 onto truck 3
+      4 |   .      .    [E   ]   .
+      3 |   .      .    [H   ]   .
+      2 | [B #6]   .    [G   ]   .
+      1 | [A #4] (    ) [F #5]   .
+        +----------------------------
+            1      2      3      4
+
+    Lift 6 of 12: move E (7 t) from stack 3 to stack 4
+      4 |   .      .    (    )   .
+      3 |   .      .    [H   ]   .
+      2 | [B #6]   .    [G   ]   .
+      1 | [A #4]   .    [F #5] >E   <
+        +----------------------------
+            1      2      3      4
+
+    Lift 7 of 12: move H (28 t) from stack 3 to stack 2
+      4 |   .      .      .      .
+      3 |   .      .    (    )   .
+      2 | [B #6]   .    [G   ]   .
+      1 | [A #4] >H   < [F #5] [E   ]
+        +----------------------------
+            1      2      3      4
+
+    Lift 8 of 12: move G (28 t) from stack 3 to stack 2
+      4 |   .      .      .      .
+      3 |   .      .      .      .
+      2 | [B #6] >G   < (    )   .
+      1 | [A #4] [H   ] [F #5] [E   ]
+        +----------------------------
+            1      2      3      4
+
+    Lift 9 of 12: move B (15 t) from stack 1 to stack 2
+      4 |   .      .      .      .
+      3 |   .    >B #6<   .      .
+      2 | (    ) [G   ]   .      .
+      1 | [A #4] [H   ] [F #5] [E   ]
+        +----------------------------
+            1      2      3      4
+
+    Lift 10 of 12: load A (18 t) from stack 1 onto truck 4
+      4 |   .      .      .      .
+      3 |   .    [B #6]   .      .
+      2 |   .    [G   ]   .      .
+      1 | (    ) [H   ] [F #5] [E   ]
+        +----------------------------
+            1      2      3      4
+
+    Lift 11 of 12: load F (9 t) from stack 3 onto truck 5
+      4 |   .      .      .      .
+      3 |   .    [B #6]   .      .
+      2 |   .    [G   ]   .      .
+      1 |   .    [H   ] (    ) [E   ]
+        +----------------------------
+            1      2      3      4
+
+    Lift 12 of 12: load B (15 t) from stack 2 onto truck 6
+      4 |   .      .      .      .
+      3 |   .    (    )   .      .
+      2 |   .    [G   ]   .      .
+      1 |   .    [H   ]   .    [E   ]
+        +----------------------------
+            1      2      3      4
+
+    """)
 }
