@@ -1,9 +1,9 @@
+import ./helpers { plan_of }
 import ./made_up
-import ./plan { Plan }
 
 fn lifts_found(beam: Beam, problem: Bay) -> Int? {
   shifts = try beam.search(problem, () => {})
-  Plan.replay(problem, position.moves_for(problem, shifts)).extra_lifts()
+  plan_of(problem, shifts).extra_lifts()
 }
 
 test "whatever it finds replays, within its limit" (seed: Int, aim: Aim) {

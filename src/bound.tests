@@ -40,7 +40,7 @@ fn bay_at(position: Position, crane: Crane) -> Bay {
   bay.parse(text)
 }
 
-test "the bound is never above it part of the way through a plan either" (seed: Int) {
+test "the bound is never above the old planner's count part of the way through a plan" (seed: Int) {
   small = made_up.sized_bay(seed, 3, 4, 7, trucks: each(4, 7))
   var rng = random.new(seed), position = Position.new(small)
   for _ in 0..rng.between(1, 12) {

@@ -1,5 +1,5 @@
+import ./helpers { plan_of }
 import ./made_up
-import ./plan { Plan }
 
 // The extra lifts in the plan that the search finds, or none if it finds that there's no plan.
 fn fewest(problem: Bay, memory: Int = default_memory) -> Int? {
@@ -8,7 +8,7 @@ fn fewest(problem: Bay, memory: Int = default_memory) -> Int? {
     finding = search.step() else continue
     :shortest(shifts) = finding else return none
     expect shifts.size == search.limit
-    return Plan.replay(problem, position.moves_for(problem, shifts)).extra_lifts()
+    return plan_of(problem, shifts).extra_lifts()
   }
 }
 
@@ -62,8 +62,7 @@ fn finishes_without_memory(problem: Bay, memory: Int, expected: Int?) -> Bool {
   for _ in 0..3000 {
     if expected is some(lifts) { expect search.lower_bound() <= lifts }
     match search.step() else continue {
-      :shortest(shifts) =>
-        expect Plan.replay(problem, position.moves_for(problem, shifts)).extra_lifts() == expected
+      :shortest(shifts) => expect plan_of(problem, shifts).extra_lifts() == expected
       :no_plan => expect expected is none
     }
 

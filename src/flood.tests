@@ -1,19 +1,15 @@
+import ./helpers { plan_of }
 import ./made_up
-import ./plan { Plan }
 
 fn finish(problem: Bay, memory: Int = default_memory) -> Finding {
   var flood = Flood.new(problem, memory)
   loop { return flood.step() else continue }
 }
 
-fn extra_lifts(problem: Bay, shifts: [Shift]) -> Int {
-  Plan.replay(problem, position.moves_for(problem, shifts)).extra_lifts()
-}
-
 fn expect_old_count(small: Bay) {
   found = finish(small)
   match made_up.old_fewest(small) {
-    some(fewest) => expect found is :plan(shifts) and extra_lifts(small, shifts) == fewest
+    some(fewest) => expect found is :plan(shifts) and plan_of(small, shifts).extra_lifts() == fewest
     none => expect found == :no_plan
   }
 }

@@ -1,43 +1,10 @@
+import ./helpers { plan_of, reworked, solve_within }
 import ./made_up
-import ./plan { Plan }
 import ./planner
 
-// What becomes of a plan when there's no time to search. Stacks are numbered as on the sheet.
-fn preferred(text: Str, lifts: [(Int, Int)]) -> List<(Int, Int)> {
-  problem = bay.parse(text)
-  found = lifts.map(((from, to)) => Shift { from: from - 1, to: to - 1 })
-  shifts = prefer(problem, found, () => true)
-  for each_plan in [found, shifts] {
-    _ = Plan.replay(problem, position.moves_for(problem, each_plan))
-  }
-
-  shifts.map(shift => (shift.from + 1, shift.to + 1))
-}
-
-test "later lifts follow the container, and those for its new stack go elsewhere" {
-  text = "height 4\nstack\nstack\nstack\nstack A:1 B:1 C:1 D:1\npickup A"
-  expect preferred(text, [(4, 1), (4, 1), (4, 3)]) == [(4, 3), (4, 3), (4, 2)]
-}
-
-test "the stack that a container leaves counts as empty only for later lifts" {
-  text = "height 2\nstack\nstack\nstack C:1\nstack A:1 B:1\npickup A"
-  expect preferred(text, [(3, 1), (4, 2)]) == [(3, 2), (4, 3)]
-}
-
-test "a container may still pass an empty stack to go on top of another" {
-  expect preferred("height 2\nstack C:1\nstack\nstack A:1 B:1\npickup A", [(3, 1)]) == [(3, 1)]
-}
-
-test "a later lift that's brought nearer lets an earlier one come nearer too" {
-  text = "height 2\nreach 2\nstack\nstack\nstack A:1 B:1\nstack C:1 D:1\npickup A C"
-  expect preferred(text, [(3, 1), (4, 2)]) == [(3, 2), (4, 3)]
-}
-
-// E and F each need a stack to themselves, and can only reach stacks 3 and 5.
-test "a lift leaves the nearest stack to one that can reach no other, and takes the next" {
-  walled = "stack\nstack\nstack\nstack W:1\nstack A:20 B:10\nstack V:1\nstack D:20 E:30 F:20"
-  expect preferred("height 3\nreach 4\nmargin 0\n{walled}\npickup A D", [(5, 1), (7, 5), (7, 3)])
-    == [(5, 2), (7, 5), (7, 3)]
+// What becomes of a plan when there's no time to search.
+fn preferred(text: Str, lifts: [(Int, Int)]) -> List<(Int, Int)>? {
+  reworked(text, lifts, (problem, found) => prefer(problem, found, () => true))
 }
 
 fn shortest_shifts(problem: Bay) -> List<Shift>? {
@@ -45,7 +12,8 @@ fn shortest_shifts(problem: Bay) -> List<Shift>? {
   best.moves.filter_map(move => move.to.map(to => Shift { from: move.from, to }))
 }
 
-// The ticket's rule, put plainly: the empty stacks that come before the one that the shift goes to.
+// The empty stacks that are nearer than the one that the shift goes to, or as near and lower. This
+// checks Position.nearer_stacks, so it mustn't call that.
 fn passed_over(here: Position, shift: Shift) -> List<Size> {
   var empty = List<Size>()
   for at, stack in here.stacks {
@@ -94,14 +62,35 @@ fn needed_passes(problem: Bay) -> Int {
   passes
 }
 
+test "later lifts follow the container, and those for its new stack go elsewhere" {
+  text = "height 4\nstack\nstack\nstack\nstack A:1 B:1 C:1 D:1\npickup A"
+  expect preferred(text, [(4, 1), (4, 1), (4, 3)]) == [(4, 3), (4, 3), (4, 2)]
+}
+
+test "the stack that a container leaves counts as empty only for later lifts" {
+  text = "height 2\nstack\nstack\nstack C:1\nstack A:1 B:1\npickup A"
+  expect preferred(text, [(3, 1), (4, 2)]) == [(3, 2), (4, 3)]
+}
+
+test "a container may still pass an empty stack to go on top of another" {
+  expect preferred("height 2\nstack C:1\nstack\nstack A:1 B:1\npickup A", [(3, 1)]) == [(3, 1)]
+}
+
+test "a later lift that's brought nearer lets an earlier one come nearer too" {
+  text = "height 2\nreach 2\nstack\nstack\nstack A:1 B:1\nstack C:1 D:1\npickup A C"
+  expect preferred(text, [(3, 1), (4, 2)]) == [(3, 2), (4, 3)]
+}
+
+// E and F each need a stack to themselves, and can only reach stacks 3 and 5.
+test "a lift leaves the nearest stack to one that can reach no other, and takes the next" {
+  walled = "stack\nstack\nstack\nstack W:1\nstack A:20 B:10\nstack V:1\nstack D:20 E:30 F:20"
+  expect preferred("height 3\nreach 4\nmargin 0\n{walled}\npickup A D", [(5, 1), (7, 5), (7, 3)])
+    == [(5, 2), (7, 5), (7, 3)]
+}
+
 test "with no limit on reach, no lift passes a nearer stack, whenever time runs out" (seed: Int) {
   problem = made_up.sized_bay(seed, 10, 5, 24, "margin 10", longest_slot: each(0, 4))
-  var readings = each(300, 3000)
-  outcome = planner.solve(problem, () => {
-    readings -= 1
-    readings < 0
-  })
-
+  outcome = solve_within(problem, each(300, 3000))
   :shortest(best) | :unproved(best, _) = outcome else return
   var here = Position.ready(problem)
   for move in best.moves {
@@ -232,7 +221,7 @@ test "the full search finds a plan that passes no stack just when there is one" 
 
     shifts = found else continue
     expect passes_none(problem, shifts)
-    expect Plan.replay(problem, position.moves_for(problem, shifts)).extra_lifts() <= lifts
+    expect plan_of(problem, shifts).extra_lifts() <= lifts
   }
 }
 

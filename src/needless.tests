@@ -1,22 +1,10 @@
 import random
 import ./beam { Beam }
 import ./driver
+import ./helpers { plan_of, reworked }
 import ./made_up
-import ./plan { Plan }
 
-fn plan_of(problem: Bay, shifts: [Shift]) -> Plan {
-  Plan.replay(problem, position.moves_for(problem, shifts))
-}
-
-// Stacks are numbered as on the sheet.
-fn struck(text: Str, lifts: [(Int, Int)]) -> List<(Int, Int)>? {
-  problem = bay.parse(text)
-  found = lifts.map(((from, to)) => Shift { from: from - 1, to: to - 1 })
-  _ = plan_of(problem, found)
-  shorter = try strike_off(problem, found)
-  _ = plan_of(problem, shorter)
-  shorter.map(shift => (shift.from + 1, shift.to + 1))
-}
+fn struck(text: Str, lifts: [(Int, Int)]) -> List<(Int, Int)>? { reworked(text, lifts, strike_off) }
 
 const roomy = "height 3\nstack A:1 B:1\nstack\nstack C:1\nstack\npickup A\n"
 
@@ -28,7 +16,7 @@ test "a container that's only brought back loses both lifts" {
   expect struck(roomy, [(3, 4), (4, 3), (1, 2)]) == [(1, 2)]
 }
 
-test "it loses both even if another is set down on it in between" {
+test "a container that's brought back loses both lifts, even if it's covered in between" {
   text = "height 3\nreach 1\nstack A:1 X:1 B:1\nstack C:1\nstack\npickup A"
   expect struck(text, [(2, 3), (1, 2), (3, 2), (1, 2)]) == [(1, 2), (1, 2)]
 }

@@ -48,7 +48,7 @@ test "the old planner finds no plan for a bay with an obstacle" (seed: Int) {
   if find(small) is not none { expect made_up.old_fewest(small) is none }
 }
 
-test "nor does it in any order that the slots allow" (seed: Int) {
+test "the old planner finds no plan for a bay with an obstacle, in any order" (seed: Int) {
   slotted = made_up.slotted_bay(seed)
   if find(slotted) is not none { expect made_up.old_fewest(slotted) is none }
 }

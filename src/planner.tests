@@ -1,14 +1,6 @@
 import ./driver
+import ./helpers { solve_within }
 import ./made_up
-
-// Solves with a clock that runs out after it has been read this many times.
-fn solve_within(problem: Bay, readings: Int) -> Outcome {
-  var count = 0
-  solve(problem, () => {
-    count += 1
-    count > readings
-  })
-}
 
 fn expect_old_count(small: Bay) {
   outcome = solve(small, () => false)
@@ -95,7 +87,7 @@ test "a tight bay gets the old planner's answer, within five times its work" {
   expect impossible >= 20 and planned >= 20
 }
 
-test "it gets that answer even if a beam has found a longer plan first" {
+test "a tight bay gets the old planner's count even if a beam has found a longer plan first" {
   tight = bay.parse("""
     height 4
     reach 1

@@ -65,7 +65,7 @@ test "any other # starts a comment" with scenarios {
 
     """
 
-  printed = """
+  expect_sheet(text, """
     Shortest plan: 0 extra lifts. No plan has fewer.
 
     [A #2] is container A, for truck 2.  >A #2< has just been set down.  (  ) is where it was.
@@ -88,11 +88,7 @@ test "any other # starts a comment" with scenarios {
         +--------------
             1      2
 
-    """
-
-  with_tool(() => {
-    expect run_command("", input: text) == CommandResult { stdout: printed }
-  })
+    """)
 }
 
 test "a bay with no pickup line is refused, after any other mistake" with scenarios {
@@ -108,7 +104,7 @@ test "a bay with no pickup line is refused, after any other mistake" with scenar
 
 test "a pickup line with no names gets a plan of no lifts" with scenarios {
   text = "height 2\nstack A:10 B:10\nstack\npickup\n"
-  printed = """
+  expect_sheet(text, """
     Shortest plan: 0 extra lifts. No plan has fewer.
 
     [A #2] is container A, for truck 2.  >A #2< has just been set down.  (  ) is where it was.
@@ -119,11 +115,7 @@ test "a pickup line with no names gets a plan of no lifts" with scenarios {
         +--------
            1   2
 
-    """
-
-  with_tool(() => {
-    expect run_command("", input: text) == CommandResult { stdout: printed }
-  })
+    """)
 }
 
 test "a bad slot is refused" with scenarios {
