@@ -42,7 +42,7 @@ fn Aim.rank_position(self, position: Position, needed: Int) -> Rank {
   var cover = 0, room = 0
   for at, stack in position.stacks {
     room += position.soonest(at)
-    cover += stack.count(slot => slot.soonest <= position.served)
+    cover += stack.count(placed => placed.soonest <= position.served)
   }
 
   match self {

@@ -3,7 +3,7 @@
 part proofs/bound
 
 import ./crane { Crane }
-import ./position { Position, Shift, Slot }
+import ./position { Position, Shift, Placed }
 import ./puzzle { State }
 
 // No crane can serve the trucks with fewer extra lifts than this.
@@ -67,11 +67,11 @@ fn blocked_layers(position: Position) -> Int {
     var first_due = position.trucks, last_due = 0
     for at, stack in position.stacks {
       invariant every seen in 0..at {
-        heights[seen] > 0 and first_due <= slot_at(state, heights, seen).soonest <= last_due
+        heights[seen] > 0 and first_due <= placed_at(state, heights, seen).soonest <= last_due
       }
 
       invariant first_due == position.trucks
-        or any seen in 0..at { slot_at(state, heights, seen).soonest == first_due }
+        or any seen in 0..at { placed_at(state, heights, seen).soonest == first_due }
 
       if heights[at] == 0 {
         proof layers_bound(state, found)
@@ -92,8 +92,8 @@ fn blocked_layers(position: Position) -> Int {
           or (other < at and not is_blocked and heights[other] == layer[other] - 1)
       }
 
-      slot = stack[heights[at] - 1]
-      if slot.due == first_due or (slot.is_blocker() and slot.due <= last_due) {
+      placed = stack[heights[at] - 1]
+      if placed.due == first_due or (placed.is_blocker() and placed.due <= last_due) {
         heights[at] -= 1
         is_blocked = false
       }

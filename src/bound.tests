@@ -30,8 +30,8 @@ fn bay_at(position: Position, crane: Crane) -> Bay {
   var text = "height {crane.height}\npickup"
   for at, stack in position.stacks {
     text.add("\nstack")
-    for tier, slot in stack {
-      name = if slot.due < position.trucks { "C{slot.due}" } else { "S{at}-{tier}" }
+    for tier, placed in stack {
+      name = if placed.due < position.trucks { "C{placed.due}" } else { "S{at}-{tier}" }
       text.add(" {name}:1")
     }
   }

@@ -5,7 +5,7 @@ part proofs/obstacle
 import ./bay { Bay, Container }
 import ./crane { Crane, CraneRules, Lift }
 import ./plan
-import ./position { Position, Slot }
+import ./position { Position, Placed }
 import ./puzzle { State }
 import ./solutions
 
@@ -59,10 +59,10 @@ fn is_jammed(bay: Bay, start: Position, containers: Int) -> Bool {
   var earliest = List<Int>()
   for stack in start.stacks {
     spec before = earliest
-    for tier, slot in stack {
+    for tier, placed in stack {
       invariant earliest == before + earliest_in(stack[..tier], excess)
 
-      earliest.push(max(slot.due, excess - tier))
+      earliest.push(max(placed.due, excess - tier))
     }
   }
 
@@ -85,9 +85,9 @@ pub fn find(bay: Bay) -> Obstacle? {
   containers = bay.stacks.sum(stack => stack.size)
   ahead = most_ahead(bay)
   for from, stack in start.stacks {
-    for tier, slot in stack {
+    for tier, placed in stack {
       // Neither it nor anything beneath it is wanted, so it never has to move.
-      if slot.soonest == start.trucks { continue }
+      if placed.soonest == start.trucks { continue }
 
       container = bay.stacks[from][tier]
       lift = Lift { weight: container.weight, from, to: none, beneath: [] }
@@ -96,8 +96,8 @@ pub fn find(bay: Bay) -> Obstacle? {
         return :too_heavy(container)
       }
 
-      if slot.truck < start.trucks and not has_room(bay, containers, ahead[slot.truck], tier) {
-        proof crowded_bay(bay, start.state(), from, tier, ahead[slot.truck])
+      if placed.truck < start.trucks and not has_room(bay, containers, ahead[placed.truck], tier) {
+        proof crowded_bay(bay, start.state(), from, tier, ahead[placed.truck])
         return :no_room(container)
       }
     }

@@ -11,16 +11,16 @@ import ./solutions
 // A container where it stands. `due` is its truck's turn, so it may leave once that many trucks
 // have been served. If it stays in the bay, `truck` and `due` are the number of trucks. `soonest`
 // is the least `due` from here down to the ground.
-pub data Slot { truck: Size, due: Size, soonest: Size, weight: Kilograms }
+pub data Placed { truck: Size, due: Size, soonest: Size, weight: Kilograms }
 
 // An extra lift, from one stack to another.
 pub data Shift { from: Size, to: Size }
 
 pub type Position {
-  pub readonly stacks: List<List<Slot>>,
+  pub readonly stacks: List<List<Placed>>,
   pub readonly trucks: Size,
   pub readonly served: Size,
-  pub readonly blockers: Int,  // how many of the slots are blockers
+  pub readonly blockers: Int,  // how many of the containers are blockers
 }
   claim @state().is_valid()
   claim @blockers == @state().blockers()
@@ -29,19 +29,19 @@ pub spec fn Position.state(self) -> State {
   State { stacks: @stacks, trucks: @trucks, served: @served }
 }
 
-// The slot has this container's weight, its truck, and that truck's turn.
-pub spec fn Slot.stands_for(self, container: Container, bay: Bay) -> Bool {
+// It has this container's weight, its truck, and that truck's turn.
+pub spec fn Placed.stands_for(self, container: Container, bay: Bay) -> Bool {
   @weight == container.weight
     and @truck <= bay.pickups.size
     and @due == bay.turn_of(@truck)
     and every truck, name in bay.pickups { (name == container.name) == (truck == @truck) }
 }
 
-pub spec fn stand_for(slots: [List<Slot>], stacks: [List<Container>], bay: Bay) -> Bool {
-  slots.size == stacks.size
-    and (every at in 0..slots.size { slots[at].size == stacks[at].size })
-    and every at in 0..slots.size, tier in 0..slots[at].size {
-      slots[at][tier].stands_for(stacks[at][tier], bay)
+pub spec fn stand_for(placed: [List<Placed>], stacks: [List<Container>], bay: Bay) -> Bool {
+  placed.size == stacks.size
+    and (every at in 0..placed.size { placed[at].size == stacks[at].size })
+    and every at in 0..placed.size, tier in 0..placed[at].size {
+      placed[at][tier].stands_for(stacks[at][tier], bay)
     }
 }
 
@@ -54,11 +54,11 @@ pub spec fn is_start(state: State, bay: Bay) -> Bool {
 }
 
 // A blocker stands above a container that's due before it, so it needs an extra lift.
-pub fn Slot.is_blocker(self) -> Bool { @soonest < @due }
+pub fn Placed.is_blocker(self) -> Bool { @soonest < @due }
 
-fn slot_on(stack: [Slot], truck: Size, due: Size, weight: Kilograms) -> Slot {
+fn placed_on(stack: [Placed], truck: Size, due: Size, weight: Kilograms) -> Placed {
   soonest = if stack.last() is some(top) { min(top.soonest, due) } else { due }
-  Slot { truck, due, soonest, weight }
+  Placed { truck, due, soonest, weight }
 }
 
 // The bay before any lift, even one to a truck.
@@ -67,23 +67,23 @@ pub fn Position.new(bay: Bay) -> Position {
 
   trucks = bay.pickups.size
   truck_of = bay.trucks_by_name()
-  var stacks = List<List<Slot>>()
+  var stacks = List<List<Placed>>()
   for containers in bay.stacks {
-    var stack = List<Slot>()
+    var stack = List<Placed>()
     for tier, container in containers {
       invariant stack.size == tier and puzzle.is_stacked(stack)
       invariant every below in 0..tier { stack[below].stands_for(containers[below], bay) }
 
       truck = truck_of.get(container.name) else trucks
       due = bay.bookings.get(truck)?.turn else trucks
-      stack.push(slot_on(stack, truck, due, container.weight))
+      stack.push(placed_on(stack, truck, due, container.weight))
     }
 
     stacks.push(stack)
   }
 
   proof start_keeps_turns(State { stacks, trucks, served: 0 }, bay)
-  blockers = stacks.sum(stack => stack.count(slot => slot.is_blocker()))
+  blockers = stacks.sum(stack => stack.count(placed => placed.is_blocker()))
   Position { stacks, trucks, served: 0, blockers }
 }
 
@@ -92,7 +92,7 @@ pub fn Position.is_done(self) -> Bool { @served == @trucks }
 // When the first container in a stack is due, or the number of trucks if none is.
 pub fn Position.soonest(self, stack: Size) -> Size { @stacks[stack].last()?.soonest else @trucks }
 
-pub fn Position.top(self, stack: Size) -> Slot {
+pub fn Position.top(self, stack: Size) -> Placed {
   @stacks[stack].last() else panic("nothing is lifted from an empty stack")
 }
 
@@ -105,7 +105,7 @@ pub fn Position.is_allowed(self, crane: Crane, move: Move) -> Bool {
   }
 
   var lift = Lift { weight: @top(move.from).weight, from: move.from, to: move.to, beneath: [] }
-  if move.to is some(to) { lift.beneath = @stacks[to].map(slot => slot.weight) }
+  if move.to is some(to) { lift.beneath = @stacks[to].map(placed => placed.weight) }
   CraneRules.check(crane, lift) == :allowed
 }
 
@@ -165,12 +165,12 @@ pub fn Position.shift(edit self, shift: Shift) {
   }
 
   lifted = @stacks[shift.from].pop() else panic("nothing is lifted from an empty stack")
-  placed = slot_on(@stacks[shift.to], lifted.truck, lifted.due, lifted.weight)
+  placed = placed_on(@stacks[shift.to], lifted.truck, lifted.due, lifted.weight)
   @stacks[shift.to].push(placed)
   @blockers += Int(placed.is_blocker()) - Int(lifted.is_blocker())
 }
 
-fn is_due(stack: [Slot], served: Size) -> Bool { stack.last() is some(top) and top.due <= served }
+fn is_due(stack: [Placed], served: Size) -> Bool { stack.last() is some(top) and top.due <= served }
 
 // Loads a stack's top container if it's due and Go allows it.
 fn Position.load_truck(edit self, crane: Crane, from: Size) -> Bool {
@@ -202,8 +202,8 @@ pub fn Position.load_trucks(edit self, crane: Crane) {
   claim is_as_good(@state(), (old self).state(), crane) and @state().loads_no_truck(crane)
   claim stays_in_bay(@state(), (old self).state())
 
-  // Each turn starts from the left. The rest of a slot's trucks are found in one sweep, since
-  // starting again for each would take a huge slot far past the time limit.
+  // Each turn starts from the left. The rest of a time slot's trucks are found in one sweep, since
+  // starting again for each would take a huge time slot far past the time limit.
   var start = 0, must_go_back = false
   while not @is_done() {
     invariant must_go_back or every passed in 0..start { not @state().can_load(crane, passed) }
@@ -260,11 +260,11 @@ pub fn Position.key(self) -> List<u8> {
   for stack in @stacks {
     leb128.put(edit key, u64(stack.size))
     spec before = key
-    for tier, slot in stack {
-      invariant key == before + slots_key(stack[..tier], @trucks)
+    for tier, placed in stack {
+      invariant key == before + contents_key(stack[..tier], @trucks)
 
-      leb128.put(edit key, u64(slot.truck))
-      if slot.truck == @trucks { leb128.put(edit key, u64(slot.weight)) }
+      leb128.put(edit key, u64(placed.truck))
+      if placed.truck == @trucks { leb128.put(edit key, u64(placed.weight)) }
     }
   }
 

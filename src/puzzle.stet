@@ -1,14 +1,14 @@
 // The puzzle that the searches solve, in the terms that their proofs use. It has every move that
 // the crane may make, with none of the searches' shortcuts. None of it is compiled.
 import ./crane { Crane }
-import ./position { Slot }
+import ./position { Placed }
 
 // A Position without the limits of a machine's numbers.
-pub spec data State { stacks: List<List<Slot>>, trucks: Size, served: Int }
+pub spec data State { stacks: List<List<Placed>>, trucks: Size, served: Int }
 
 pub spec fn State.has_top(self, at: Int) -> Bool { 0 <= at < @stacks.size and @stacks[at].size > 0 }
 
-pub spec fn State.top(self, at: Int) -> Slot {
+pub spec fn State.top(self, at: Int) -> Placed {
   require @has_top(at)
 
   @stacks[at][@stacks[at].size - 1]
@@ -20,12 +20,12 @@ pub spec fn State.popped(self, from: Int) -> State {
   State { ..self, stacks: @stacks.with_item_at(from, @stacks[from][..@stacks[from].size - 1]) }
 }
 
-pub spec fn State.pushed(self, to: Int, slot: Slot) -> State {
+pub spec fn State.pushed(self, to: Int, placed: Placed) -> State {
   require 0 <= to < @stacks.size
 
   stack = @stacks[to]
-  soonest = if stack.size > 0 { min(stack[stack.size - 1].soonest, slot.due) } else { slot.due }
-  State { ..self, stacks: @stacks.with_item_at(to, stack + [Slot { ..slot, soonest }]) }
+  soonest = if stack.size > 0 { min(stack[stack.size - 1].soonest, placed.due) } else { placed.due }
+  State { ..self, stacks: @stacks.with_item_at(to, stack + [Placed { ..placed, soonest }]) }
 }
 
 pub spec fn State.loaded(self, from: Int) -> State {
@@ -48,7 +48,7 @@ pub spec fn State.can_shift(self, crane: Crane, from: Int, to: Int) -> Bool {
   @has_top(from)
     and 0 <= to < @stacks.size
     and to != from
-    and crane.can_move(@top(from).weight, from, to, @stacks[to].map(slot => slot.weight))
+    and crane.can_move(@top(from).weight, from, to, @stacks[to].map(placed => placed.weight))
 }
 
 pub spec fn State.loads_no_truck(self, crane: Crane) -> Bool {
@@ -138,8 +138,8 @@ pub proof fn solvable_with_more(state: State, crane: Crane, lifts: Int, more: In
   }
 }
 
-// Each slot's `soonest` is right.
-pub spec fn is_stacked(stack: [Slot]) -> Bool {
+// Each container's `soonest` is right.
+pub spec fn is_stacked(stack: [Placed]) -> Bool {
   every tier in 0..stack.size {
     stack[tier].soonest
       == if tier == 0 { stack[0].due } else { min(stack[tier - 1].soonest, stack[tier].due) }
@@ -147,7 +147,7 @@ pub spec fn is_stacked(stack: [Slot]) -> Bool {
 }
 
 pub spec fn State.due_before(self, turn: Int) -> Int {
-  @stacks.sum(stack => stack.count(slot => slot.due < turn))
+  @stacks.sum(stack => stack.count(placed => placed.due < turn))
 }
 
 // All that's due before this turn will have left by the time that it comes.
@@ -160,7 +160,9 @@ pub spec fn State.keeps_turn(self, turn: Int) -> Bool {
 pub spec fn State.is_valid(self) -> Bool {
   0 <= @served <= @trucks
     and (every stack in @stacks { is_stacked(stack) })
-    and (every stack in @stacks, slot in stack { slot.due <= @trucks and @keeps_turn(slot.due) })
+    and (every stack in @stacks, placed in stack {
+      placed.due <= @trucks and @keeps_turn(placed.due)
+    })
     and @keeps_turn(@trucks)
 }
 
@@ -171,7 +173,7 @@ pub proof fn turn_waits(state: State, turn: Int, at: Int, tier: Int) {
   claim if state.stacks[at][tier].soonest < turn { state.served < turn }
 
   // That container is one of those that keeps_turn counts.
-  count_range(state.stacks[at], slot => slot.due < turn)
+  count_range(state.stacks[at], placed => placed.due < turn)
 }
 
 pub proof fn shifting_keeps_turn(state: State, from: Int, to: Int, turn: Int) {
@@ -190,7 +192,7 @@ pub proof fn loading_keeps_turn(state: State, from: Int, turn: Int) {
 pub spec fn State.containers(self) -> Int { @stacks.sum(stack => stack.size) + @served }
 
 pub spec fn State.blockers(self) -> Int {
-  @stacks.sum(stack => stack.count(slot => slot.soonest < slot.due))
+  @stacks.sum(stack => stack.count(placed => placed.soonest < placed.due))
 }
 
 pub proof fn shifting_keeps_valid(state: State, from: Int, to: Int) {
@@ -202,8 +204,8 @@ pub proof fn shifting_keeps_valid(state: State, from: Int, to: Int) {
     == state.blockers() + Int(next.top(to).is_blocker()) - Int(state.top(from).is_blocker())
 
   shifting_keeps_turn(state, from, to, state.trucks)
-  prove every stack in state.stacks, slot in stack { next.keeps_turn(slot.due) } by {
-    shifting_keeps_turn(state, from, to, slot.due)
+  prove every stack in state.stacks, placed in stack { next.keeps_turn(placed.due) } by {
+    shifting_keeps_turn(state, from, to, placed.due)
   }
 }
 
@@ -220,7 +222,7 @@ pub proof fn loading_keeps_valid(state: State, from: Int) {
   turn_waits(state, state.top(from).due, from, state.stacks[from].size - 1)
 }
 
-pub proof fn soonest_is_least(stack: [Slot], tier: Int) {
+pub proof fn soonest_is_least(stack: [Placed], tier: Int) {
   require is_stacked(stack), 0 <= tier < stack.size
   claim every below in 0..=tier {
     stack[tier].soonest <= stack[below].soonest <= stack[below].due

@@ -6,7 +6,7 @@ spec fn is_layer(state: State, layer: [Int]) -> Bool {
     and every at in 0..layer.size { 1 <= layer[at] <= state.stacks[at].size }
 }
 
-spec fn slot_at(state: State, layer: [Int], at: Int) -> Slot {
+spec fn placed_at(state: State, layer: [Int], at: Int) -> Placed {
   require 0 <= at < layer.size, at < state.stacks.size, 1 <= layer[at] <= state.stacks[at].size
 
   state.stacks[at][layer[at] - 1]
@@ -21,12 +21,12 @@ spec fn is_blocked_layer(state: State, layer: [Int]) -> Bool {
   is_layer(state, layer)
     and (every at in 0..layer.size {
       any other in 0..layer.size {
-        slot_at(state, layer, other).soonest < slot_at(state, layer, at).due
+        placed_at(state, layer, other).soonest < placed_at(state, layer, at).due
       }
     })
     and every at in 0..layer.size, other in 0..layer.size {
-      if slot_at(state, layer, at).is_blocker() {
-        slot_at(state, layer, other).soonest < slot_at(state, layer, at).due
+      if placed_at(state, layer, at).is_blocker() {
+        placed_at(state, layer, other).soonest < placed_at(state, layer, at).due
       }
     }
 }
@@ -41,19 +41,19 @@ spec fn are_blocked(state: State, layers: [List<Int>]) -> Bool {
     and every lower in 0..layers.size, upper in 0..lower { is_below(layers[lower], layers[upper]) }
 }
 
-spec fn fits_layer(slot: Slot, first_due: Int, last_due: Int) -> Bool {
-  slot.due != first_due and (not slot.is_blocker() or slot.due > last_due)
+spec fn fits_layer(placed: Placed, first_due: Int, last_due: Int) -> Bool {
+  placed.due != first_due and (not placed.is_blocker() or placed.due > last_due)
 }
 
 proof fn layer_is_blocked(state: State, layer: [Int], first_due: Int, last_due: Int) {
   require state.is_valid(), is_layer(state, layer)
   require every at in 0..layer.size {
-    first_due <= slot_at(state, layer, at).soonest <= last_due
-      and fits_layer(slot_at(state, layer, at), first_due, last_due)
+    first_due <= placed_at(state, layer, at).soonest <= last_due
+      and fits_layer(placed_at(state, layer, at), first_due, last_due)
   }
 
   require first_due == state.trucks
-    or any at in 0..layer.size { slot_at(state, layer, at).soonest == first_due }
+    or any at in 0..layer.size { placed_at(state, layer, at).soonest == first_due }
   claim is_blocked_layer(state, layer)
 }
 
@@ -113,11 +113,11 @@ proof fn done_has_no_blockers(state: State) {
 // No container in a blocked layer is due yet.
 proof fn layer_waits(state: State, layer: [Int], at: Int) {
   require state.is_valid(), is_blocked_layer(state, layer), 0 <= at < layer.size
-  claim state.served < slot_at(state, layer, at).due
+  claim state.served < placed_at(state, layer, at).due
 
-  due = slot_at(state, layer, at).due
+  due = placed_at(state, layer, at).due
   prove every other in 0..layer.size {
-    if slot_at(state, layer, other).soonest < due { state.served < due }
+    if placed_at(state, layer, other).soonest < due { state.served < due }
   } by {
     puzzle.turn_waits(state, due, other, layer[other] - 1)
   }
@@ -129,7 +129,7 @@ proof fn blocks_again(state: State, layer: [Int], from: Int, to: Int) {
   claim if state.top(from).is_blocker() { state.shifted(from, to).top(to).is_blocker() }
 
   // The stack that it lands on still has its part of the layer, and all that's beneath that.
-  prove state.top(to).soonest <= slot_at(state, layer, to).soonest
+  prove state.top(to).soonest <= placed_at(state, layer, to).soonest
 }
 
 // A move leaves alone the layers that are beneath the container that it lifts.

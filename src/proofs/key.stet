@@ -1,19 +1,20 @@
 // Why two positions of a bay that have the same key are the same position.
 part of position
 
-spec fn slot_key(slot: Slot, trucks: Int) -> List<u8> {
-  leb128.encoding(slot.truck) + if slot.truck == trucks { leb128.encoding(slot.weight) } else { [] }
+spec fn placed_key(placed: Placed, trucks: Int) -> List<u8> {
+  leb128.encoding(placed.truck)
+    + if placed.truck == trucks { leb128.encoding(placed.weight) } else { [] }
 }
 
-spec fn slots_key(stack: [Slot], trucks: Int) -> List<u8> {
-  stack.flat_map(slot => slot_key(slot, trucks))
+spec fn contents_key(stack: [Placed], trucks: Int) -> List<u8> {
+  stack.flat_map(placed => placed_key(placed, trucks))
 }
 
-spec fn stack_key(stack: [Slot], trucks: Int) -> List<u8> {
-  leb128.encoding(stack.size) + slots_key(stack, trucks)
+spec fn stack_key(stack: [Placed], trucks: Int) -> List<u8> {
+  leb128.encoding(stack.size) + contents_key(stack, trucks)
 }
 
-spec fn stacks_key(stacks: [List<Slot>], trucks: Int) -> List<u8> {
+spec fn stacks_key(stacks: [List<Placed>], trucks: Int) -> List<u8> {
   stacks.flat_map(stack => stack_key(stack, trucks))
 }
 
@@ -24,9 +25,9 @@ pub spec fn key_of(state: State) -> List<u8> {
 
 // It's due at its truck's turn. If a truck wants it, it weighs what the bay says that that truck's
 // container does.
-spec fn is_from(slot: Slot, bay: Bay) -> Bool {
-  slot.due == bay.turn_of(slot.truck)
-    and (slot.truck == bay.pickups.size or weighs(bay, slot.truck, slot.weight))
+spec fn is_from(placed: Placed, bay: Bay) -> Bool {
+  placed.due == bay.turn_of(placed.truck)
+    and (placed.truck == bay.pickups.size or weighs(bay, placed.truck, placed.weight))
 }
 
 spec fn weighs(bay: Bay, truck: Int, weight: Int) -> Bool {
@@ -36,8 +37,8 @@ spec fn weighs(bay: Bay, truck: Int, weight: Int) -> Bool {
   }
 }
 
-spec fn are_from(stacks: [List<Slot>], bay: Bay) -> Bool {
-  every stack in stacks, slot in stack { is_from(slot, bay) }
+spec fn are_from(stacks: [List<Placed>], bay: Bay) -> Bool {
+  every stack in stacks, placed in stack { is_from(placed, bay) }
 }
 
 // What a key leaves out, since it's the same for all of a bay's positions.
@@ -75,7 +76,7 @@ pub proof fn same_key_is_same_state(one: State, other: State, bay: Bay) {
   same_stacks(one.stacks, other.stacks, bay)
 }
 
-proof fn same_stacks(one: [List<Slot>], other: [List<Slot>], bay: Bay) {
+proof fn same_stacks(one: [List<Placed>], other: [List<Placed>], bay: Bay) {
   spec trucks = bay.pickups.size
 
   require one.size == other.size, stacks_key(one, trucks) == stacks_key(other, trucks)
@@ -89,39 +90,40 @@ proof fn same_stacks(one: [List<Slot>], other: [List<Slot>], bay: Bay) {
   other_rest = stacks_key(other[1..], trucks)
   same_number(
     one[0].size,
-    slots_key(one[0], trucks) + rest,
+    contents_key(one[0], trucks) + rest,
     other[0].size,
-    slots_key(other[0], trucks) + other_rest,
+    contents_key(other[0], trucks) + other_rest,
   )
-  same_slots(one[0], rest, other[0], other_rest, bay)
+  same_contents(one[0], rest, other[0], other_rest, bay)
   alike_is_equal(one[0], other[0])
   same_stacks(one[1..], other[1..], bay)
 }
 
-proof fn same_slots(one: [Slot], rest: [u8], other: [Slot], other_rest: [u8], bay: Bay) {
+proof fn same_contents(one: [Placed], rest: [u8], other: [Placed], other_rest: [u8], bay: Bay) {
   spec trucks = bay.pickups.size
 
   require one.size == other.size,
-    slots_key(one, trucks) + rest == slots_key(other, trucks) + other_rest
-  require every slot in one { is_from(slot, bay) }, every slot in other { is_from(slot, bay) }
+    contents_key(one, trucks) + rest == contents_key(other, trucks) + other_rest
+  require every placed in one { is_from(placed, bay) },
+    every placed in other { is_from(placed, bay) }
 
   claim is_alike(one, other) and rest == other_rest
 
   if one.size == 0 { return }
-  same_slot(
+  same_placed(
     one[0],
-    slots_key(one[1..], trucks) + rest,
+    contents_key(one[1..], trucks) + rest,
     other[0],
-    slots_key(other[1..], trucks) + other_rest,
+    contents_key(other[1..], trucks) + other_rest,
     bay,
   )
-  same_slots(one[1..], rest, other[1..], other_rest, bay)
+  same_contents(one[1..], rest, other[1..], other_rest, bay)
 }
 
-proof fn same_slot(one: Slot, rest: [u8], other: Slot, other_rest: [u8], bay: Bay) {
+proof fn same_placed(one: Placed, rest: [u8], other: Placed, other_rest: [u8], bay: Bay) {
   spec trucks = bay.pickups.size
 
-  require slot_key(one, trucks) + rest == slot_key(other, trucks) + other_rest
+  require placed_key(one, trucks) + rest == placed_key(other, trucks) + other_rest
   require is_from(one, bay), is_from(other, bay)
 
   claim one.truck == other.truck and one.weight == other.weight and rest == other_rest

@@ -16,7 +16,7 @@ proof fn loading_is_free(state: State, crane: Crane, from: Int) {
 }
 
 // The same containers, though `soonest` may differ.
-spec fn is_alike(one: [Slot], other: [Slot]) -> Bool {
+spec fn is_alike(one: [Placed], other: [Placed]) -> Bool {
   one.size == other.size and every tier in 0..one.size {
     one[tier].truck == other[tier].truck
       and one[tier].due == other[tier].due
@@ -24,7 +24,7 @@ spec fn is_alike(one: [Slot], other: [Slot]) -> Bool {
   }
 }
 
-proof fn alike_is_equal(one: [Slot], other: [Slot]) {
+proof fn alike_is_equal(one: [Placed], other: [Placed]) {
   require is_alike(one, other), puzzle.is_stacked(one), puzzle.is_stacked(other)
   claim one == other
 
@@ -107,7 +107,7 @@ proof fn follows_shift(
       late.top(from).weight,
       from,
       to,
-      late.stacks[to].map(slot => slot.weight),
+      late.stacks[to].map(placed => placed.weight),
       tier,
     )
   }

@@ -18,7 +18,7 @@ proof fn too_heavy_bay(bay: Bay, start: State, at: Int, tier: Int) {
 
   stack = start.stacks[at]
   puzzle.soonest_is_least(stack, tier)
-  if stack[..=tier].find_where(slot => slot.due == stack[tier].soonest) is some(wanted) {
+  if stack[..=tier].find_where(placed => placed.due == stack[tier].soonest) is some(wanted) {
     pinned(start, bay.crane, solutions.endless, at, tier, wanted)
     solutions.rules_out_the_bay(bay, start)
   }
@@ -91,16 +91,16 @@ proof fn holds_the_rest(state: State, crane: Crane, at: Int) {
 }
 
 // For each container, how many trucks have to be served before it can leave from where it is.
-spec fn earliest_in(stack: [Slot], excess: Int) -> List<Int> {
+spec fn earliest_in(stack: [Placed], excess: Int) -> List<Int> {
   top = stack.last() else return []
   earliest_in(stack[..stack.size - 1], excess) + [max(top.due, excess - (stack.size - 1))]
 }
 
-spec fn ready_by(stacks: [List<Slot>], excess: Int, gone: Int) -> Int {
+spec fn ready_by(stacks: [List<Placed>], excess: Int, gone: Int) -> Int {
   stacks.sum(stack => earliest_in(stack, excess).count(earliest => earliest <= gone))
 }
 
-proof fn counts_the_ready(stacks: [List<Slot>], excess: Int, gone: Int) {
+proof fn counts_the_ready(stacks: [List<Placed>], excess: Int, gone: Int) {
   claim stacks.flat_map(stack => earliest_in(stack, excess)).count(earliest => earliest <= gone)
     == ready_by(stacks, excess, gone)
 }
@@ -147,8 +147,8 @@ proof fn lifts_a_ready_one(state: State, from: Int, excess: Int, gone: Int) {
     == ready_by(state.stacks, excess, gone) - Int(state.top(from).due <= gone)
 }
 
-proof fn sets_one_down(state: State, to: Int, slot: Slot, excess: Int, gone: Int) {
+proof fn sets_one_down(state: State, to: Int, placed: Placed, excess: Int, gone: Int) {
   require 0 <= to < state.stacks.size
-  claim ready_by(state.pushed(to, slot).stacks, excess, gone)
-    <= ready_by(state.stacks, excess, gone) + Int(slot.due <= gone)
+  claim ready_by(state.pushed(to, placed).stacks, excess, gone)
+    <= ready_by(state.stacks, excess, gone) + Int(placed.due <= gone)
 }

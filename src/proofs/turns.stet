@@ -2,7 +2,7 @@
 // than there are trucks with a lower number.
 part of position
 
-spec fn has_unique_trucks(stacks: [List<Slot>], trucks: Int) -> Bool {
+spec fn has_unique_trucks(stacks: [List<Placed>], trucks: Int) -> Bool {
   every at in 0..stacks.size, tier in 0..stacks[at].size, other in 0..stacks.size, other_tier in 0..stacks[other].size {
     if stacks[at][tier].truck == stacks[other][other_tier].truck < trucks {
       at == other and tier == other_tier
@@ -14,8 +14,8 @@ proof fn start_keeps_turns(start: State, bay: Bay) {
   require start.served == 0, start.trucks == bay.pickups.size
   require stand_for(start.stacks, bay.stacks, bay)
   claim start.keeps_turn(start.trucks)
-  claim every stack in start.stacks, slot in stack {
-    slot.due <= start.trucks and start.keeps_turn(slot.due)
+  claim every stack in start.stacks, placed in stack {
+    placed.due <= start.trucks and start.keeps_turn(placed.due)
   }
 
   start_keeps_turn(start, bay, start.trucks)
@@ -29,15 +29,15 @@ pub proof fn start_keeps_turn(start: State, bay: Bay, turn: Int) {
   trucks_are_unique(start.stacks, bay)
   few_trucks_below(start.stacks, start.trucks, turn)
   prove every stack in start.stacks {
-    stack.count(slot => slot.due < turn) == stack.count(slot => slot.truck < turn)
+    stack.count(placed => placed.due < turn) == stack.count(placed => placed.truck < turn)
   }
 }
 
-proof fn trucks_are_unique(stacks: [List<Slot>], bay: Bay) {
+proof fn trucks_are_unique(stacks: [List<Placed>], bay: Bay) {
   require stand_for(stacks, bay.stacks, bay)
   claim has_unique_trucks(stacks, bay.pickups.size)
 
-  // A slot that's wanted has the name that its truck asked for, and no two share a name.
+  // A container that's wanted has the name that its truck asked for, and no two share a name.
   prove every at in 0..stacks.size, tier in 0..stacks[at].size {
     if stacks[at][tier].truck < bay.pickups.size {
       bay.pickups[stacks[at][tier].truck] == bay.stacks[at][tier].name
@@ -45,25 +45,25 @@ proof fn trucks_are_unique(stacks: [List<Slot>], bay: Bay) {
   }
 }
 
-proof fn few_trucks_below(stacks: [List<Slot>], trucks: Int, limit: Int) {
+proof fn few_trucks_below(stacks: [List<Placed>], trucks: Int, limit: Int) {
   require has_unique_trucks(stacks, trucks), 0 <= limit <= trucks
   decreases limit
-  claim stacks.sum(stack => stack.count(slot => slot.truck < limit)) <= limit
+  claim stacks.sum(stack => stack.count(placed => placed.truck < limit)) <= limit
 
   if limit == 0 { return }
   few_trucks_below(stacks, trucks, limit - 1)
-  one_slot_at_most(stacks, trucks, limit - 1)
+  one_container_at_most(stacks, trucks, limit - 1)
   adds_one_truck(stacks, limit - 1, limit)
 }
 
-proof fn adds_one_truck(stacks: [List<Slot>], truck: Int, limit: Int) {
+proof fn adds_one_truck(stacks: [List<Placed>], truck: Int, limit: Int) {
   require limit == truck + 1
-  claim stacks.sum(stack => stack.count(slot => slot.truck < limit))
-    == stacks.sum(stack => stack.count(slot => slot.truck < truck))
-      + stacks.sum(stack => stack.count(slot => slot.truck == truck))
+  claim stacks.sum(stack => stack.count(placed => placed.truck < limit))
+    == stacks.sum(stack => stack.count(placed => placed.truck < truck))
+      + stacks.sum(stack => stack.count(placed => placed.truck == truck))
 }
 
-proof fn one_slot_at_most(stacks: [List<Slot>], trucks: Int, truck: Int) {
+proof fn one_container_at_most(stacks: [List<Placed>], trucks: Int, truck: Int) {
   require has_unique_trucks(stacks, trucks), truck < trucks
-  claim stacks.sum(stack => stack.count(slot => slot.truck == truck)) <= 1
+  claim stacks.sum(stack => stack.count(placed => placed.truck == truck)) <= 1
 }
