@@ -116,12 +116,12 @@ stacks, five high, with 24 trucks in slots of four or eight, usually take well u
   order, and loads whichever container is on top when its turn has come.
 - src/deepening.stet rules out short plans by iterative deepening. It prunes by the lower bounds in
   src/bound.stet, and by remembering positions.
-- src/beam.stet takes turns with it to find good plans early, and src/obstacle.stet spots bays that
+- src/beam.stet runs beside it, in rounds, to find good plans early, and src/obstacle.stet spots bays that
   are plainly impossible.
-- src/flood.stet takes turns too, and visits each position once. In a tight bay it finds the best
+- src/flood.stet runs in those rounds too, and visits each position once. In a tight bay it finds the best
   plan, or that there's none. Only deepening shows that a plan is the shortest.
 - src/memo.stet remembers Go's rulings, so that Go is seldom asked about the same lift twice.
-- src/planner.stet runs the turns, and gives the verdict. In a wider bay it also searches each run
+- src/planner.stet runs the rounds, and gives the verdict. In a wider bay it also searches each run
   of five stacks that holds all the trucks' containers, as if that were the bay, for its plans.
 - src/nearest.stet sends the lifts of each plan that's found to the nearest empty stacks. Two empty
   stacks trade places for the rest of the plan, and if reach forbids that, beams plan it again. If

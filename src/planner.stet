@@ -1,4 +1,4 @@
-// Runs the searches in turns, and decides what may be said about their results. Deepening raises
+// Runs the searches in rounds, and decides what may be said about their results. Deepening raises
 // the lower bound, beams shorten the best plan, and a plan is the shortest once they meet. A flood
 // looks for a plan too, and in a tight bay it comes to the best long before they do. In a wide
 // bay, the few stacks around the trucks' containers are also searched by themselves.
@@ -14,10 +14,10 @@ import ./obstacle { Obstacle }
 import ./plan { Plan, extra_lifts_in, has_no_plan, needs_at_least }
 import ./position { Shift }
 
-// The beams of each pair of turns are twice as wide as the last. After these turns, wider ones
+// The beams of each pair of rounds are twice as wide as the last. After these rounds, wider ones
 // would take much memory and seldom help, so the other searches have the rest of the time.
-const beam_turns = 26
-const min_steps_per_turn = 1000
+const beam_rounds = 26
+const min_steps_per_round = 1000
 
 // Even a plan that's found at once gets this many steps to look for nearer empty stacks.
 const min_steps_for_nearest = 5000
@@ -79,21 +79,22 @@ fn shifts_of(plan: Plan) -> List<Shift> {
   plan.moves.filter_map(move => move.to.map(to => Shift { from: move.from, to }))
 }
 
-fn beam_for(turn: Size, bay: Bay, best: Plan?) -> Beam? {
-  if turn >= beam_turns { return none }
+fn beam_for(round: Size, bay: Bay, best: Plan?) -> Beam? {
+  if round >= beam_rounds { return none }
 
   // Until there's a plan to beat, this keeps a beam that's lost from wandering for ever.
-  patience = (turn + 4) * bay.stacks.sum(stack => stack.size)
+  patience = (round + 4) * bay.stacks.sum(stack => stack.size)
   Beam {
-    aim: if turn % 2 == 0 { :dig } else { :tidy },
-    width: 1 << (turn / 2),
+    aim: if round % 2 == 0 { :dig } else { :tidy },
+    width: 1 << (round / 2),
     max_lifts: if best is some(plan) { plan.extra_lifts() - 1 } else { patience },
   }
 }
 
-// Turns grow longer, so now and then a plan that's still the best has another try at nearer stacks.
-fn shifts_to_retry(turn: Size, best: Plan?) -> List<Shift>? {
-  if turn % 4 != 3 { return none }
+// Rounds grow longer, so now and then a plan that's still the best has another try at nearer
+// stacks.
+fn shifts_to_retry(round: Size, best: Plan?) -> List<Shift>? {
+  if round % 4 != 3 { return none }
   shifts_of(try best)
 }
 
@@ -104,8 +105,8 @@ fn judge(take best: Plan?, at_least: Int) -> Outcome {
   if plan.extra_lifts() == at_least { :shortest(plan) } else { :unproved(plan, at_least) }
 }
 
-// All the searches of one bay, between their turns.
-type Search { bay: Bay, deepening: Deepening, flood: Flood?, best: Plan? = none, turn: Size = 0 }
+// All the searches of one bay, between their rounds.
+type Search { bay: Bay, deepening: Deepening, flood: Flood?, best: Plan? = none, round: Size = 0 }
   // All of their results are for this bay.
   claim @deepening.bay() == @bay and if @best is some(plan) { plan.bay == @bay }
   claim if @flood is some(running) { running.problem() == @bay }
@@ -122,9 +123,9 @@ fn Search.with_memory(bay: Bay, memory: Int) -> Search {
 
 fn Search.so_far(self) -> Outcome { judge(@best, @deepening.lower_bound()) }
 
-// Gives each search a turn, and returns the outcome once that's settled or time is up. Turns are
-// measured in steps and not in time, so a search that finishes always gives the same plan.
-fn Search.take_turn(edit self, is_time_up: fn() -> Bool) -> Outcome? {
+// Runs each search for a while, and returns the outcome once that's settled or time is up. Rounds
+// are measured in steps and not in time, so a search that finishes always gives the same plan.
+fn Search.run_round(edit self, is_time_up: fn() -> Bool) -> Outcome? {
   claim if result is some(outcome) { outcome.is_true_of(@bay) }
   claim if result is some(:shortest(plan)) {
     last Deepening.lower_bound returned fewest and plan.extra_lifts() == fewest
@@ -134,8 +135,8 @@ fn Search.take_turn(edit self, is_time_up: fn() -> Bool) -> Outcome? {
     cause is none and (Deepening.step returned some(:no_plan) or Flood.step returned some(:no_plan))
   }
 
-  var steps = min_steps_per_turn
-  if beam_for(@turn, @bay, @best) is some(beam) {
+  var steps = min_steps_per_round
+  if beam_for(@round, @bay, @best) is some(beam) {
     found = beam.search(@bay, () => {
       steps += 1
       if is_time_up() { fail OutOfTime {} }
@@ -143,7 +144,7 @@ fn Search.take_turn(edit self, is_time_up: fn() -> Bool) -> Outcome? {
       return @so_far()
     }
 
-    if (found else shifts_to_retry(@turn, @best)) is some(shifts) {
+    if (found else shifts_to_retry(@round, @best)) is some(shifts) {
       @best = replayed(@bay, shifts, steps, is_time_up)
     }
   }
@@ -176,7 +177,7 @@ fn Search.take_turn(edit self, is_time_up: fn() -> Bool) -> Outcome? {
     @flood = none  // This frees its memory.
   }
 
-  @turn += 1
+  @round += 1
   none
 }
 
@@ -199,14 +200,14 @@ fn windows_of(bay: Bay) -> List<Window> {
   })
 }
 
-// Takes turns until it has had this many steps, and returns whether it may have more to offer.
+// Runs rounds until it has had this many steps, and returns whether it may have more to offer.
 fn Window.catch_up(edit self, edit whole: Search, steps: Int, is_time_up: fn() -> Bool) -> Bool {
   claim whole.bay == old whole.bay
 
   while beats(@search.deepening.lower_bound(), whole.best) {
     if @steps >= steps { return true }
 
-    outcome = @search.take_turn(() => {
+    outcome = @search.run_round(() => {
       @steps += 1
       is_time_up()
     })
@@ -218,7 +219,7 @@ fn Window.catch_up(edit self, edit whole: Search, steps: Int, is_time_up: fn() -
   false
 }
 
-fn take_turns(bay: Bay, is_time_up: fn() -> Bool) -> Outcome {
+fn run_rounds(bay: Bay, is_time_up: fn() -> Bool) -> Outcome {
   claim result.is_true_of(bay)
   claim if result is :shortest(plan) {
     last Deepening.lower_bound returned fewest and plan.extra_lifts() == fewest
@@ -230,7 +231,7 @@ fn take_turns(bay: Bay, is_time_up: fn() -> Bool) -> Outcome {
 
   var whole = Search.new(bay), windows = windows_of(bay), steps = 0
   loop {
-    outcome = whole.take_turn(() => {
+    outcome = whole.run_round(() => {
       steps += 1
       is_time_up()
     })
@@ -282,7 +283,7 @@ pub fn solve(bay: Bay, is_time_up: fn() -> Bool) -> Outcome {
 
   if obstacle.find(bay) is some(found) { return :impossible(found) }
   with CraneRules = Memo.new(bay.crane) {
-    with_nearest_stacks(take_turns(bay, is_time_up), is_time_up)
+    with_nearest_stacks(run_rounds(bay, is_time_up), is_time_up)
   }
 }
 

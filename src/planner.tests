@@ -126,7 +126,7 @@ const eleven_stacks = """
 test "a first plan that wanders has no lift that could be left out" {
   var search = Search.new(bay.parse(eleven_stacks))
   with CraneRules = Memo.new(search.bay.crane) {
-    while search.best is none { _ = search.take_turn(() => false) }
+    while search.best is none { _ = search.run_round(() => false) }
   }
 
   expect search.best is some(plan) and plan.extra_lifts() > 9 and driver.needless_lifts(plan) == []

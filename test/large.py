@@ -56,7 +56,7 @@ assert huge.returncode == 4 and huge.stdout.startswith("Out of time"), huge.stdo
 
 
 def check_stops(stacks):
-    """Its weights keep the first beam from a plan, so that each of the searches gets a turn."""
+    """Its weights keep the first beam from a plan, so that each of the searches gets to run."""
     weights = {name: 9 if name in ("A", "B") else 1 for stack in stacks for name in stack}
     result = run({"height": 3, "reach": 1, "margin": 0}, weights, stacks, ["A"], 1)
     assert result.returncode in (0, 4), result.stdout[:200] + result.stderr
