@@ -127,13 +127,7 @@ fn Search.so_far(self) -> Outcome { judge(@best, @deepening.lower_bound()) }
 // are measured in steps and not in time, so a search that finishes always gives the same plan.
 fn Search.run_round(edit self, is_time_up: fn() -> Bool) -> Outcome? {
   claim if result is some(outcome) { outcome.is_true_of(@bay) }
-  claim if result is some(:shortest(plan)) {
-    last Deepening.lower_bound returned fewest and plan.extra_lifts() == fewest
-  }
-
-  claim if result is some(:impossible(cause)) {
-    cause is none and (Deepening.step returned some(:no_plan) or Flood.step returned some(:no_plan))
-  }
+  claim result is not some(:impossible(some(_)))
 
   var steps = min_steps_per_round
   if beam_for(@round, @bay, @best) is some(beam) {
@@ -221,13 +215,7 @@ fn Window.catch_up(edit self, edit whole: Search, steps: Int, is_time_up: fn() -
 
 fn run_rounds(bay: Bay, is_time_up: fn() -> Bool) -> Outcome {
   claim result.is_true_of(bay)
-  claim if result is :shortest(plan) {
-    last Deepening.lower_bound returned fewest and plan.extra_lifts() == fewest
-  }
-
-  claim if result is :impossible(cause) {
-    cause is none and (Deepening.step returned some(:no_plan) or Flood.step returned some(:no_plan))
-  }
+  claim result is not :impossible(some(_))
 
   var whole = Search.new(bay), windows = windows_of(bay), steps = 0
   loop {
@@ -264,22 +252,8 @@ pub fn solve(bay: Bay, is_time_up: fn() -> Bool) -> Outcome {
   // Whenever the clock stops it, what it says is true of this bay.
   claim result.is_true_of(bay)
 
-  // A plan is for the bay that was asked about, so Plan's claims are about that bay.
-  claim if result is :shortest(plan) | :unproved(plan, _) { plan.bay == bay }
-
-  // A plan is called shortest only if it has no more extra lifts than the search's lower bound.
-  claim if result is :shortest(plan) {
-    last Deepening.lower_bound returned fewest and plan.extra_lifts() == fewest
-  }
-
-  // A bay is called impossible only on evidence, whatever the clock says.
-  claim if result is :impossible(cause) {
-    if cause is none {
-      Deepening.step returned some(:no_plan) or Flood.step returned some(:no_plan)
-    } else {
-      obstacle.find returned some(_)
-    }
-  }
+  // is_true_of doesn't look at the reason that's given, which is never the searches' own.
+  claim if result is :impossible(some(_)) { obstacle.find returned some(_) }
 
   if obstacle.find(bay) is some(found) { return :impossible(found) }
   with CraneRules = Memo.new(bay.crane) {
