@@ -105,7 +105,7 @@ fn Beam.keep_best(self, edit nodes: List<Node>) {
   nodes.truncate(@width)
 }
 
-// Calls `on_step` often, which can fail to stop the search.
+// Calls `on_step` before each shift that it considers. If that fails, the search stops.
 pub fn Beam.search<E>(self, bay: Bay, on_step: fn() fails E) -> List<Shift>? {
   @search_from(bay.crane, Position.ready(bay), on_step)
 }

@@ -1,5 +1,6 @@
 import ./helpers { plan_of }
 import ./made_up
+import ./steps { Stopped }
 
 fn lifts_found(beam: Beam, problem: Bay) -> Int? {
   shifts = try beam.search(problem, () => {})
@@ -15,8 +16,6 @@ test "the narrowest beam digs out a large bay" {
   large = made_up.sized_bay(each(0..3), 12, 6, 60, limits: "reach 4")
   expect lifts_found(Beam { aim: :dig, width: 1, max_lifts: 90 }, large) is not none
 }
-
-type Stopped {}
 
 test "its caller can stop it" {
   beam = Beam { aim: :dig, width: 1, max_lifts: 90 }

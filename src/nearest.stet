@@ -15,8 +15,6 @@ const max_small_containers = 14
 // This many positions take a few hundred megabytes. Past it, that search just repeats work.
 const max_remembered = 1 << 21
 
-type Stopped {}
-
 fn traded(stack: Size, one: Size, other: Size) -> Size {
   if stack == one { other } else if stack == other { one } else { stack }
 }
@@ -97,8 +95,9 @@ fn passes_none(bay: Bay, shifts: [Shift]) -> Bool {
 }
 
 // Trading stacks is quick, and is always done. Unless reach gets in its way, there's nothing left
-// to search for, and `must_stop` isn't called.
-pub fn prefer(bay: Bay, found: [Shift], must_stop: fn() -> Bool) -> List<Shift> {
+// to search for. The search calls `on_step` before each step, and settles for what it has if that
+// fails.
+pub fn prefer<E>(bay: Bay, found: [Shift], on_step: fn() fails E) -> List<Shift> {
   // A nearer stack never costs a lift.
   claim result.size <= found.size
 
@@ -107,12 +106,7 @@ pub fn prefer(bay: Bay, found: [Shift], must_stop: fn() -> Bool) -> List<Shift> 
     for aim in Aim.all {
       loop {
         if passes_none(bay, shifts) { return shifts }
-        better = replanned(bay, shifts, aim, width, () => {
-          if must_stop() { fail Stopped {} }
-        }) catch _ {
-          return shifts
-        }
-
+        better = replanned(bay, shifts, aim, width, on_step) catch _ { return shifts }
         shifts = trade_stacks(bay, better else break)
       }
     }

@@ -1,10 +1,11 @@
 import ./helpers { plan_of, reworked, solve_within }
 import ./made_up
 import ./planner
+import ./steps { Stopped }
 
 // What becomes of a plan when there's no time to search.
 fn preferred(text: Str, lifts: [(Int, Int)]) -> List<(Int, Int)>? {
-  reworked(text, lifts, (problem, found) => prefer(problem, found, () => true))
+  reworked(text, lifts, (problem, found) => prefer(problem, found, () => fail Stopped {}))
 }
 
 fn shortest_shifts(problem: Bay) -> List<Shift>? {
@@ -119,8 +120,8 @@ test "the later lifts are planned again if they can't reach from the nearest sta
     """)
 
   found = [Shift { from: 4, to: 2 }, Shift { from: 0, to: 2 }]
-  expect prefer(problem, found, () => true) == found
-  expect prefer(problem, found, () => false) == [Shift { from: 4, to: 3 }, Shift { from: 0, to: 2 }]
+  expect prefer(problem, found, () => fail Stopped {}) == found
+  expect prefer(problem, found, () => {}) == [Shift { from: 4, to: 3 }, Shift { from: 0, to: 2 }]
   expect needed_passes(problem) == 0
 }
 

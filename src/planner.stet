@@ -13,6 +13,7 @@ import ./needless
 import ./obstacle { Obstacle }
 import ./plan { Plan, extra_lifts_in, has_no_plan, needs_at_least }
 import ./position { Shift }
+import ./steps { Steps, Stopped }
 
 // The beams of each pair of rounds are twice as wide as the last. After these rounds, wider ones
 // would take much memory and seldom help, so the other searches have the rest of the time.
@@ -47,20 +48,25 @@ pub spec fn Outcome.is_true_of(self, bay: Bay) -> Bool {
   }
 }
 
-type OutOfTime {}
-
 // Makes a plan of what a search has found, with no needless lift. Looking for nearer empty stacks
-// may take as many steps as finding it did.
-fn replayed(bay: Bay, found: [Shift], steps: Int, is_time_up: fn() -> Bool) -> Plan {
+// may take as many steps as finding it did, which is its `effort`.
+fn replayed(
+  bay: Bay,
+  found: [Shift],
+  effort: Int,
+  edit steps: Steps,
+  is_time_up: fn() -> Bool,
+) -> Plan {
   claim result.bay == bay
 
+  last_step = steps.taken + max(effort, min_steps_for_nearest)
+
   // Striking off a lift can clear a nearer stack, and a nearer stack can make a lift needless.
-  var steps_left = max(steps, min_steps_for_nearest)
   var shifts = needless.strike_off(bay, found) else found
   loop {
     shifts = nearest.prefer(bay, shifts, () => {
-      steps_left -= 1
-      steps_left < 0 or is_time_up()
+      if steps.taken >= last_step { fail Stopped {} }
+      steps.count(is_time_up)
     })
 
     shifts = needless.strike_off(bay, shifts) else break
@@ -106,7 +112,14 @@ fn judge(take best: Plan?, at_least: Int) -> Outcome {
 }
 
 // All the searches of one bay, between their rounds.
-type Search { bay: Bay, deepening: Deepening, flood: Flood?, best: Plan? = none, round: Size = 0 }
+type Search {
+  bay: Bay,
+  deepening: Deepening,
+  flood: Flood?,
+  best: Plan? = none,
+  round: Size = 0,
+  steps: Steps = Steps.new(),
+}
   // All of their results are for this bay.
   claim @deepening.bay() == @bay and if @best is some(plan) { plan.bay == @bay }
   claim if @flood is some(running) { running.problem() == @bay }
@@ -123,33 +136,30 @@ fn Search.with_memory(bay: Bay, memory: Int) -> Search {
 
 fn Search.so_far(self) -> Outcome { judge(@best, @deepening.lower_bound()) }
 
-// Runs each search for a while, and returns the outcome once that's settled or time is up. Rounds
-// are measured in steps and not in time, so a search that finishes always gives the same plan.
+// Runs each search for a while, and returns the outcome once that's settled or time is up.
 fn Search.run_round(edit self, is_time_up: fn() -> Bool) -> Outcome? {
   claim if result is some(outcome) { outcome.is_true_of(@bay) }
   claim result is not some(:impossible(some(_)))
 
-  var steps = min_steps_per_round
+  // The longer that the beam takes, the longer the others get.
+  var share = min_steps_per_round
   if beam_for(@round, @bay, @best) is some(beam) {
-    found = beam.search(@bay, () => {
-      steps += 1
-      if is_time_up() { fail OutOfTime {} }
-    }) catch _ {
-      return @so_far()
-    }
-
+    before = @steps.taken
+    found = beam.search(@bay, () => @steps.count(is_time_up)) catch _ { return @so_far() }
+    share += @steps.taken - before
     if (found else shifts_to_retry(@round, @best)) is some(shifts) {
-      @best = replayed(@bay, shifts, steps, is_time_up)
+      @best = replayed(@bay, shifts, share, edit @steps, is_time_up)
     }
   }
 
   best_lifts = @best?.extra_lifts()
-  for _ in 0..steps {
-    if best_lifts == @deepening.lower_bound() or is_time_up() { return @so_far() }
+  for _ in 0..share {
+    if best_lifts == @deepening.lower_bound() { return @so_far() }
+    @steps.count(is_time_up) catch _ { return @so_far() }
 
     finding = @deepening.step() else continue
     if finding is :shortest(shifts) {
-      @best = replayed(@bay, shifts, steps, is_time_up)
+      @best = replayed(@bay, shifts, share, edit @steps, is_time_up)
       return @so_far()
     }
 
@@ -158,14 +168,14 @@ fn Search.run_round(edit self, is_time_up: fn() -> Bool) -> Outcome? {
   }
 
   // The flood's steps are the cheapest, so it takes more of them.
-  for _ in 0..2 * steps {
+  for _ in 0..2 * share {
     edit running = @flood else break
-    if is_time_up() { return @so_far() }
+    @steps.count(is_time_up) catch _ { return @so_far() }
 
     finding = running.step() else continue
     if finding is :no_plan { return :impossible(none) }
     if finding is :plan(shifts) and beats(shifts.size, @best) {
-      @best = replayed(@bay, shifts, steps, is_time_up)
+      @best = replayed(@bay, shifts, share, edit @steps, is_time_up)
     }
 
     @flood = none  // This frees its memory.
@@ -176,16 +186,19 @@ fn Search.run_round(edit self, is_time_up: fn() -> Bool) -> Outcome? {
 }
 
 // Keeps a plan for the stacks from `first` on, if it's the best yet.
-fn Search.adopt(edit self, plan: Plan, first: Size, steps: Int, is_time_up: fn() -> Bool) {
+fn Search.adopt(edit self, plan: Plan, first: Size, effort: Int, is_time_up: fn() -> Bool) {
   if not beats(plan.extra_lifts(), @best) { return }
   shifts = shifts_of(plan).map(shift => Shift { from: first + shift.from, to: first + shift.to })
-  @best = replayed(@bay, shifts, steps, is_time_up)
+
+  // The windows' shares go by this search's steps, so what's done for a window isn't among them.
+  var steps = Steps.new()
+  @best = replayed(@bay, shifts, effort, edit steps, is_time_up)
 }
 
 // A few stacks of a wide bay, where the searches aren't spread over lifts that are far from any
 // truck. They take the same steps as if those stacks were the bay, and so come to the same plans.
 // Each is a plan for the whole bay too, but what they rule out says nothing about it.
-type Window { first: Size, search: Search, steps: Int = 0 }
+type Window { first: Size, search: Search }
 
 fn windows_of(bay: Bay) -> List<Window> {
   bay.windows(window_width).filter_map(((first, narrow)) => {
@@ -199,14 +212,10 @@ fn Window.catch_up(edit self, edit whole: Search, steps: Int, is_time_up: fn() -
   claim whole.bay == old whole.bay
 
   while beats(@search.deepening.lower_bound(), whole.best) {
-    if @steps >= steps { return true }
+    if @search.steps.taken >= steps { return true }
 
-    outcome = @search.run_round(() => {
-      @steps += 1
-      is_time_up()
-    })
-
-    if @search.best is some(plan) { whole.adopt(plan, @first, @steps, is_time_up) }
+    outcome = @search.run_round(is_time_up)
+    if @search.best is some(plan) { whole.adopt(plan, @first, @search.steps.taken, is_time_up) }
     if outcome is not none { break }
   }
 
@@ -217,16 +226,11 @@ fn run_rounds(bay: Bay, is_time_up: fn() -> Bool) -> Outcome {
   claim result.is_true_of(bay)
   claim result is not :impossible(some(_))
 
-  var whole = Search.new(bay), windows = windows_of(bay), steps = 0
+  var whole = Search.new(bay), windows = windows_of(bay)
   loop {
-    outcome = whole.run_round(() => {
-      steps += 1
-      is_time_up()
-    })
+    if whole.run_round(is_time_up) is some(outcome) { return outcome }
 
-    if outcome is some(last) { return last }
-
-    share = (steps - head_start) / 2
+    share = (whole.steps.taken - head_start) / 2
     for at in reverse 0..windows.size {
       if not windows[at].catch_up(edit whole, share, is_time_up) { _ = windows.remove(at) }
     }
@@ -243,7 +247,8 @@ fn with_nearest_stacks(take outcome: Outcome, is_time_up: fn() -> Bool) -> Outco
 
   :shortest(plan) = outcome else return outcome
   shifts = nearest.insist(plan.bay, shifts_of(plan), is_time_up) else return outcome
-  nearer = replayed(plan.bay, shifts, 0, is_time_up)
+  var steps = Steps.new()
+  nearer = replayed(plan.bay, shifts, 0, edit steps, is_time_up)
   if nearer.extra_lifts() != plan.extra_lifts() { panic("a nearer plan is just as short") }
   :shortest(nearer)
 }
