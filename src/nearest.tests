@@ -10,7 +10,7 @@ fn preferred(text: Str, lifts: [(Int, Int)]) -> List<(Int, Int)>? {
 
 fn shortest_shifts(problem: Bay) -> List<Shift>? {
   :shortest(best) = planner.solve(problem, () => false) else return none
-  best.moves.filter_map(move => move.to.map(to => Shift { from: move.from, to }))
+  position.shifts_of(best)
 }
 
 // The empty stacks that are nearer than the one that the shift goes to, or as near and lower. This

@@ -8,20 +8,16 @@ import ./crane { CraneRules }
 import ./deepening { Deepening }
 import ./flood { Flood }
 import ./memo { Memo }
-import ./nearest
-import ./needless
 import ./obstacle { Obstacle }
 import ./plan { Plan, extra_lifts_in, has_no_plan, needs_at_least }
+import ./polish
 import ./position { Shift }
-import ./steps { Steps, Stopped }
+import ./steps { Steps }
 
 // The beams of each pair of rounds are twice as wide as the last. After these rounds, wider ones
 // would take much memory and seldom help, so the other searches have the rest of the time.
 const beam_rounds = 26
 const min_steps_per_round = 1000
-
-// Even a plan that's found at once gets this many steps to look for nearer empty stacks.
-const min_steps_for_nearest = 5000
 
 // A window has this many stacks. Each takes one step for every two of the whole bay's, after a head
 // start in which most bays are settled. There can be five at once, so they have less memory.
@@ -48,41 +44,8 @@ pub spec fn Outcome.is_true_of(self, bay: Bay) -> Bool {
   }
 }
 
-// Makes a plan of what a search has found, with no needless lift. Looking for nearer empty stacks
-// may take as many steps as finding it did, which is its `effort`.
-fn replayed(
-  bay: Bay,
-  found: [Shift],
-  effort: Int,
-  edit steps: Steps,
-  is_time_up: fn() -> Bool,
-) -> Plan {
-  claim result.bay == bay
-
-  last_step = steps.taken + max(effort, min_steps_for_nearest)
-
-  // Striking off a lift can clear a nearer stack, and a nearer stack can make a lift needless.
-  var shifts = needless.strike_off(bay, found) else found
-  loop {
-    shifts = nearest.prefer(bay, shifts, () => {
-      if steps.taken >= last_step { fail Stopped {} }
-      steps.count(is_time_up)
-    })
-
-    shifts = needless.strike_off(bay, shifts) else break
-  }
-
-  Plan.replay(bay, position.moves_for(bay, shifts)) catch _ {
-    panic("a search proposes only plans that replay")
-  }
-}
-
 fn beats(extra_lifts: Int, best: Plan?) -> Bool {
   if best is some(plan) { extra_lifts < plan.extra_lifts() } else { true }
-}
-
-fn shifts_of(plan: Plan) -> List<Shift> {
-  plan.moves.filter_map(move => move.to.map(to => Shift { from: move.from, to }))
 }
 
 fn beam_for(round: Size, bay: Bay, best: Plan?) -> Beam? {
@@ -95,13 +58,6 @@ fn beam_for(round: Size, bay: Bay, best: Plan?) -> Beam? {
     width: 1 << (round / 2),
     max_lifts: if best is some(plan) { plan.extra_lifts() - 1 } else { patience },
   }
-}
-
-// Rounds grow longer, so now and then a plan that's still the best has another try at nearer
-// stacks.
-fn shifts_to_retry(round: Size, best: Plan?) -> List<Shift>? {
-  if round % 4 != 3 { return none }
-  shifts_of(try best)
 }
 
 // What can be said so far, given that no plan has fewer than `at_least` extra lifts.
@@ -147,8 +103,8 @@ fn Search.run_round(edit self, is_time_up: fn() -> Bool) -> Outcome? {
     before = @steps.taken
     found = beam.search(@bay, () => @steps.count(is_time_up)) catch _ { return @so_far() }
     share += @steps.taken - before
-    if (found else shifts_to_retry(@round, @best)) is some(shifts) {
-      @best = replayed(@bay, shifts, share, edit @steps, is_time_up)
+    if (found else polish.shifts_to_retry(@round, @best)) is some(shifts) {
+      @best = polish.plan_from(@bay, shifts, share, edit @steps, is_time_up)
     }
   }
 
@@ -159,7 +115,7 @@ fn Search.run_round(edit self, is_time_up: fn() -> Bool) -> Outcome? {
 
     finding = @deepening.step() else continue
     if finding is :shortest(shifts) {
-      @best = replayed(@bay, shifts, share, edit @steps, is_time_up)
+      @best = polish.plan_from(@bay, shifts, share, edit @steps, is_time_up)
       return @so_far()
     }
 
@@ -175,7 +131,7 @@ fn Search.run_round(edit self, is_time_up: fn() -> Bool) -> Outcome? {
     finding = running.step() else continue
     if finding is :no_plan { return :impossible(none) }
     if finding is :plan(shifts) and beats(shifts.size, @best) {
-      @best = replayed(@bay, shifts, share, edit @steps, is_time_up)
+      @best = polish.plan_from(@bay, shifts, share, edit @steps, is_time_up)
     }
 
     @flood = none  // This frees its memory.
@@ -188,11 +144,12 @@ fn Search.run_round(edit self, is_time_up: fn() -> Bool) -> Outcome? {
 // Keeps a plan for the stacks from `first` on, if it's the best yet.
 fn Search.adopt(edit self, plan: Plan, first: Size, effort: Int, is_time_up: fn() -> Bool) {
   if not beats(plan.extra_lifts(), @best) { return }
-  shifts = shifts_of(plan).map(shift => Shift { from: first + shift.from, to: first + shift.to })
+  shifts =
+    position.shifts_of(plan).map(shift => Shift { from: first + shift.from, to: first + shift.to })
 
   // The windows' shares go by this search's steps, so what's done for a window isn't among them.
   var steps = Steps.new()
-  @best = replayed(@bay, shifts, effort, edit steps, is_time_up)
+  @best = polish.plan_from(@bay, shifts, effort, edit steps, is_time_up)
 }
 
 // A few stacks of a wide bay, where the searches aren't spread over lifts that are far from any
@@ -237,22 +194,6 @@ fn run_rounds(bay: Bay, is_time_up: fn() -> Bool) -> Outcome {
   }
 }
 
-// Once a plan is known to be the shortest, the rest of the time may go on finding a nearer one.
-fn with_nearest_stacks(take outcome: Outcome, is_time_up: fn() -> Bool) -> Outcome {
-  claim result == old outcome
-    or (old outcome is :shortest(plan)
-      and result is :shortest(nearer)
-      and nearer.bay == plan.bay
-      and nearer.extra_lifts() == plan.extra_lifts())
-
-  :shortest(plan) = outcome else return outcome
-  shifts = nearest.insist(plan.bay, shifts_of(plan), is_time_up) else return outcome
-  var steps = Steps.new()
-  nearer = replayed(plan.bay, shifts, 0, edit steps, is_time_up)
-  if nearer.extra_lifts() != plan.extra_lifts() { panic("a nearer plan is just as short") }
-  :shortest(nearer)
-}
-
 pub fn solve(bay: Bay, is_time_up: fn() -> Bool) -> Outcome {
   // Whenever the clock stops it, what it says is true of this bay.
   claim result.is_true_of(bay)
@@ -262,7 +203,10 @@ pub fn solve(bay: Bay, is_time_up: fn() -> Bool) -> Outcome {
 
   if obstacle.find(bay) is some(found) { return :impossible(found) }
   with CraneRules = Memo.new(bay.crane) {
-    with_nearest_stacks(run_rounds(bay, is_time_up), is_time_up)
+    match take run_rounds(bay, is_time_up) {
+      :shortest(best) => :shortest(polish.with_nearest_stacks(best, is_time_up))
+      other => other
+    }
   }
 }
 

@@ -183,7 +183,8 @@ fn after_windows(wide: Bay) -> Outcome {
 test "a window's plan goes to a nearer empty stack outside it" {
   walls = "stack W:1 X:1\nstack Y:1 Z:1"
   wide = bay.parse("height 2\nstack\nstack A:1 B:1\n{walls}\nstack\nstack C:1\npickup A C")
-  expect after_windows(wide) is :shortest(plan) and shifts_of(plan) == [Shift { from: 1, to: 0 }]
+  expect after_windows(wide) is :shortest(plan)
+    and position.shifts_of(plan) == [Shift { from: 1, to: 0 }]
 }
 
 test "a bay isn't impossible because its windows are" {

@@ -4,7 +4,7 @@ part proofs/key, proofs/loading, proofs/turns
 import leb128
 import ./bay { Bay, Container }
 import ./crane { Crane, CraneRules, Kilograms, Lift }
-import ./plan { Move }
+import ./plan { Move, Plan }
 import ./puzzle { State }
 import ./solutions
 
@@ -297,4 +297,9 @@ pub fn moves_for(bay: Bay, shifts: [Shift]) -> List<Move> {
   }
 
   moves
+}
+
+// A plan's extra lifts, without the moves that load the trucks.
+pub fn shifts_of(plan: Plan) -> List<Shift> {
+  plan.moves.filter_map(move => move.to.map(to => Shift { from: move.from, to }))
 }
