@@ -1,7 +1,8 @@
 // What the tests of the searches share.
 import ./bay { Bay }
+import ./outcome { Outcome }
 import ./plan { Plan }
-import ./planner { Outcome }
+import ./planner
 import ./position { Shift }
 
 // Fails unless the shifts, with the trucks that they let in, pass the replay.

@@ -6,8 +6,9 @@ import io
 import system
 import ./bay { Bay }
 import ./obstacle { Obstacle }
+import ./outcome { Outcome }
 import ./plan { extra_lifts_in, has_no_plan }
-import ./planner { Outcome }
+import ./planner
 import ./sheet
 
 // Plans how to dig containers out of a bay in pickup order, with the fewest extra lifts.

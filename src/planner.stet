@@ -1,4 +1,4 @@
-// Runs the searches in rounds, and decides what may be said about their results. Deepening raises
+// Runs the searches in rounds. Deepening raises
 // the lower bound, beams shorten the best plan, and a plan is the shortest once they meet. A flood
 // looks for a plan too, and in a tight bay it comes to the best long before they do. In a wide
 // bay, the few stacks around the trucks' containers are also searched by themselves.
@@ -8,8 +8,9 @@ import ./crane { CraneRules }
 import ./deepening { Deepening }
 import ./flood { Flood }
 import ./memo { Memo }
-import ./obstacle { Obstacle }
-import ./plan { Plan, extra_lifts_in, has_no_plan, needs_at_least }
+import ./obstacle
+import ./outcome { Outcome }
+import ./plan { Plan }
 import ./polish
 import ./position { Shift }
 import ./steps { Steps }
@@ -25,25 +26,6 @@ const window_width = 5
 const head_start = 20_000
 const window_memory = 1 << 26
 
-// The last two cases mean that time ran out.
-pub type Outcome =
-  | shortest(Plan)
-  | impossible(Obstacle?)  // With no obstacle, a search has tried every position.
-  | unproved(Plan, at_least: Int)
-  | undecided(at_least: Int)
-
-// What each outcome says about a bay. A Plan's own claim says that it's legal and serves each
-// truck.
-pub spec fn Outcome.is_true_of(self, bay: Bay) -> Bool {
-  match self {
-    :shortest(best) => best.bay == bay and needs_at_least(bay, extra_lifts_in(best.moves))
-    :impossible(_) => has_no_plan(bay)
-    :unproved(best, at_least) =>
-      best.bay == bay and needs_at_least(bay, at_least) and at_least < extra_lifts_in(best.moves)
-    :undecided(at_least) => needs_at_least(bay, at_least)
-  }
-}
-
 fn beats(extra_lifts: Int, best: Plan?) -> Bool {
   if best is some(plan) { extra_lifts < plan.extra_lifts() } else { true }
 }
@@ -58,13 +40,6 @@ fn beam_for(round: Size, bay: Bay, best: Plan?) -> Beam? {
     width: 1 << (round / 2),
     max_lifts: if best is some(plan) { plan.extra_lifts() - 1 } else { patience },
   }
-}
-
-// What can be said so far, given that no plan has fewer than `at_least` extra lifts.
-fn judge(take best: Plan?, at_least: Int) -> Outcome {
-  plan = take best else return :undecided(at_least)
-  if plan.extra_lifts() < at_least { panic("no plan beats the lower bound") }
-  if plan.extra_lifts() == at_least { :shortest(plan) } else { :unproved(plan, at_least) }
 }
 
 // All the searches of one bay, between their rounds.
@@ -90,7 +65,7 @@ fn Search.with_memory(bay: Bay, memory: Int) -> Search {
   Search { bay, deepening: Deepening.new(bay, memory), flood: Flood.new(bay, memory) }
 }
 
-fn Search.so_far(self) -> Outcome { judge(@best, @deepening.lower_bound()) }
+fn Search.so_far(self) -> Outcome { Outcome.judge(@best, @deepening.lower_bound()) }
 
 // Runs each search for a while, and returns the outcome once that's settled or time is up.
 fn Search.run_round(edit self, is_time_up: fn() -> Bool) -> Outcome? {
@@ -208,17 +183,4 @@ pub fn solve(bay: Bay, is_time_up: fn() -> Bool) -> Outcome {
       other => other
     }
   }
-}
-
-// No plan that a driver could find beats one that's called shortest, or a figure for "at least".
-// Nor is there any plan for a bay that's called impossible.
-pub proof fn no_plan_refutes(outcome: Outcome, rival: Plan) {
-  require outcome.is_true_of(rival.bay)
-  claim match outcome {
-    :shortest(best) => best.moves.size <= rival.moves.size
-    :impossible(_) => false
-    :unproved(_, at_least) | :undecided(at_least) => at_least <= rival.extra_lifts()
-  }
-
-  if outcome is :shortest(best) { plan.each_truck_takes_a_lift(rival.bay, rival.moves) }
 }
