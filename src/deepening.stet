@@ -12,7 +12,7 @@ import ./solutions
 
 // The positions that are remembered take about this much memory at most. Past it, the search is
 // still right, but repeats work, and may never run out of positions in an impossible bay.
-const default_memory = 1 << 30
+pub const default_memory = 1 << 30
 const bytes_per_visit = 120  // apart from the key
 
 // A step passes over this many shifts at most, since a huge bay has billions and the caller can

@@ -11,7 +11,7 @@ import ./puzzle { State }
 import ./solutions
 
 // The positions take about this much memory at most. A bay with more is left to the other searches.
-const default_memory = 1 << 28
+pub const default_memory = 1 << 28
 const bytes_per_node = 120  // apart from the key
 const bytes_per_stack = 64
 const bytes_per_container = 48

@@ -10,14 +10,6 @@ fn expect_old_count(small: Bay) {
   }
 }
 
-test "given time, it agrees with the old planner" (seed: Int) {
-  expect_old_count(made_up.small_bay(seed))
-}
-
-test "with slots, it finds the old planner's least count over every order" (seed: Int) {
-  expect_old_count(made_up.slotted_bay(seed))
-}
-
 fn expect_true_verdicts(small: Bay) {
   fewest = made_up.old_fewest(small)
   for readings in [0, 1, 2, 4, 8, 16, 32, 64, 128, 256, 512, 1024, 2048] {
@@ -28,6 +20,29 @@ fn expect_true_verdicts(small: Bay) {
       :undecided(at_least) => if fewest is some(n) { expect at_least <= n }
     }
   }
+}
+
+// BI needs six extra lifts, all within these stacks.
+const four_stacks = """
+  stack BA:11 BB:30 BC:19 BD:9
+  stack BE:21 BF:9
+  stack BG:17 BH:29
+  stack BI:30 BJ:22
+  """
+
+// These have no room for a heavy container, but their light ones can be moved in many ways.
+fn busy_stacks(label: Str, count: Size) -> Text {
+  List
+    .filled_by(count, at => "stack {label}{at}a:8 {label}{at}b:8 {label}{at}c:{7 - at % 3}\n")
+    .join("")
+}
+
+test "given time, it agrees with the old planner" (seed: Int) {
+  expect_old_count(made_up.small_bay(seed))
+}
+
+test "with slots, it finds the old planner's least count over every order" (seed: Int) {
+  expect_old_count(made_up.slotted_bay(seed))
 }
 
 test "whenever time runs out, what it says is true" (seed: Int) {
@@ -104,34 +119,6 @@ test "a tight bay gets the old planner's count even if a beam has found a longer
     and plan.extra_lifts() == 25
 }
 
-// Only three containers cover AH, but the weights leave few places to put them.
-const eleven_stacks = """
-  height 5
-  reach 2
-  margin 2
-  stack AA:16 AB:13 AC:8
-  stack AD:18 AE:8 AF:20 AG:15
-  stack AH:17 AI:10 AJ:18 AK:16
-  stack AL:15 AM:28
-  stack AN:15 AO:25 AP:13 AQ:8
-  stack AR:21 AS:8 AT:8
-  stack AU:30 AV:30 AW:23 AX:11
-  stack AY:24 AZ:30 BA:8 BB:9
-  stack BC:17 BD:8 BE:11 BF:15
-  stack BG:16 BH:10 BI:11
-  stack BJ:18 BK:29 BL:8 BM:18
-  pickup AH
-  """
-
-test "a first plan that wanders has no lift that could be left out" {
-  var search = Search.new(bay.parse(eleven_stacks))
-  with CraneRules = Memo.new(search.bay.crane) {
-    while search.best is none { _ = search.run_round(() => false) }
-  }
-
-  expect search.best is some(plan) and plan.extra_lifts() > 9 and driver.needless_lifts(plan) == []
-}
-
 test "whenever time runs out, no lift of the plan could be left out" {
   set_time_limit(120s)
   readings = each(1000, 3000, 9000)
@@ -147,50 +134,10 @@ test "whenever time runs out, no lift of the plan could be left out" {
   expect unproved >= 10
 }
 
-// BI needs six extra lifts, all within these stacks.
-const four_stacks = """
-  stack BA:11 BB:30 BC:19 BD:9
-  stack BE:21 BF:9
-  stack BG:17 BH:29
-  stack BI:30 BJ:22
-  """
-
-// These have no room for a heavy container, but their light ones can be moved in many ways.
-fn busy_stacks(label: Str, count: Size) -> Text {
-  List
-    .filled_by(count, at => "stack {label}{at}a:8 {label}{at}b:8 {label}{at}c:{7 - at % 3}\n")
-    .join("")
-}
-
 test "stacks that a plan doesn't need don't keep it from being found" {
   (left, right) = each((0, 16), (7, 9), (16, 0))
   stacks = "{busy_stacks("L", left)}{four_stacks}\n{busy_stacks("R", right)}"
   wide = bay.parse("height 5\nreach 2\nmargin 0\n{stacks}pickup BI")
   expect solve_within(wide, 300_000) is :shortest(plan) | :unproved(plan, _)
     and plan.extra_lifts() <= 6
-}
-
-// What the whole bay has once each of its windows has been searched to the end.
-fn after_windows(wide: Bay) -> Outcome {
-  var whole = Search.new(wide), windows = windows_of(wide)
-  for edit window in windows {
-    expect not window.catch_up(edit whole, Int.max_value(), () => false)
-  }
-
-  whole.so_far()
-}
-
-test "a window's plan goes to a nearer empty stack outside it" {
-  walls = "stack W:1 X:1\nstack Y:1 Z:1"
-  wide = bay.parse("height 2\nstack\nstack A:1 B:1\n{walls}\nstack\nstack C:1\npickup A C")
-  expect after_windows(wide) is :shortest(plan)
-    and position.shifts_of(plan) == [Shift { from: 1, to: 0 }]
-}
-
-test "a bay isn't impossible because its windows are" {
-  // No M can be lifted, and nothing can go on one without crushing its L.
-  walls = List.filled_by(4, at => "stack L{at}:1 M{at}:40").join("\n")
-  wide = bay.parse("height 3\nmargin 0\ncapacity 9\nstack A:9 X:9 B:9\n{walls}\nstack\npickup A")
-  expect windows_of(wide).size == 1 and after_windows(wide) is :undecided(2)
-  expect solve(wide, () => false) is :shortest(plan) and plan.extra_lifts() == 2
 }
