@@ -2,22 +2,16 @@
 // later lift takes it from there, and every other lift would still be allowed.
 import ./bay { Bay, Container }
 import ./crane { Crane, CraneRules, Lift }
-import ./plan { Move, Stacks }
+import ./plan { Move }
 import ./position { Position, Shift }
 
 // A line of the sheet.
 data Line { container: Container, move: Move }
 
-fn make_move(edit stacks: Stacks, move: Move) -> Container {
-  container = stacks[move.from].pop() else panic("a plan lifts nothing from an empty stack")
-  if move.to is some(to) { stacks[to].push(container) }
-  container
-}
-
 fn lines_for(bay: Bay, shifts: [Shift]) -> List<Line> {
   var stacks = copy bay.stacks
   position.moves_for(bay, shifts)
-    .map(move => Line { container: make_move(edit stacks, move), move })
+    .map(move => Line { container: plan.apply(edit stacks, move), move })
 }
 
 // Whether the top container of stack `home` could stay there until the later lines take it to
@@ -63,7 +57,7 @@ fn strike_lines(bay: Bay, edit lines: List<Line>) -> Bool {
       leave_out(edit lines, at)
       has_struck = true
     } else {
-      _ = make_move(edit stacks, move)
+      _ = plan.apply(edit stacks, move)
       at += 1
     }
   }

@@ -71,7 +71,7 @@ pub spec fn is_legal(crane: Crane, stacks: [List<Container>], move: Move) -> Boo
   crane.can_move(weight, move.from, to, stacks[to].map(below => below.weight))
 }
 
-spec fn is_possible(stacks: [List<Container>], move: Move) -> Bool {
+pub spec fn is_possible(stacks: [List<Container>], move: Move) -> Bool {
   move.from < stacks.size
     and stacks[move.from].size > 0
     and (if move.to is some(to) { to < stacks.size and to != move.from } else { true })
@@ -114,12 +114,13 @@ spec fn describes(lift: Lift, stacks: [List<Container>], move: Move) -> Bool {
     and (if move.to is some(to) { lift.beneath == stacks[to].map(it => it.weight) } else { true })
 }
 
-// Makes the move, and returns the container that was lifted.
+// Makes the move, and returns the container that was lifted. The replay can share this with the
+// code that it checks, since it's proved to do just what `moved` says.
 pub fn apply(edit stacks: Stacks, move: Move) -> Container {
-  proved require is_possible(stacks, move)
+  claim move.from < old stacks.size and (old stacks)[move.from].size > 0
   claim stacks == moved(old stacks, move) and result == top((old stacks)[move.from])
 
-  container = stacks[move.from].pop() else panic("the stack has a container")
+  container = stacks[move.from].pop() else panic("nothing is lifted from an empty stack")
   if move.to is some(to) { stacks[to].push(container) }
   container
 }
@@ -143,6 +144,7 @@ pub fn Plan.replay(bay: Bay, moves: [Move]) -> Plan {
   claim if succeeds { result.bay == bay and result.moves == moves }
 
   claim succeeds == is_plan(bay, moves)
+  claim before apply(current, move) { is_possible(current, move) }
 
   // Go was asked about every move, with this bay's crane, and allowed it.
   claim if succeeds {

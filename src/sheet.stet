@@ -196,6 +196,8 @@ pub fn write<E>(checked: Plan, add: fn(Str) fails E) {
       }
   }
 
+  claim before plan.apply(current, move) { plan.is_possible(current, move) }
+
   // The gate gets this plan's list, just if a slot has a truck.
   claim before gate_list(listed) { listed == checked }
   claim if succeeds {
