@@ -198,6 +198,10 @@ pub spec fn is_as_good(state: State, other: State, crane: Crane) -> Bool {
 
 // Loads every truck that can be loaded now. Waiting would never save a lift, since the rules never
 // refuse one because a container has gone (see proofs/loading.stet).
+//
+// The searches use this, and not load_in_order, for their proofs' sake. They need to know that no
+// truck is left that could be loaded, and this looks at every stack to show it. It's quicker too,
+// since it builds no heap.
 pub fn Position.load_trucks(edit self, crane: Crane) {
   claim is_as_good(@state(), (old self).state(), crane) and @state().loads_no_truck(crane)
   claim stays_in_bay(@state(), (old self).state())
@@ -271,9 +275,11 @@ pub fn Position.key(self) -> List<u8> {
   key
 }
 
-// Loads the same trucks as load_trucks, in the sheet's order: the lowest number that can go is
-// next. Trucks are numbered turn by turn, so if the lowest that's on top has to wait, so do the
-// others.
+// Loads the same trucks as load_trucks, but in the sheet's order: the lowest number that can go is
+// next. The sweep in load_trucks would take a slot's trucks by where their containers stand.
+//
+// Trucks are numbered turn by turn, so if the lowest that's on top has to wait, so do the others.
+// That isn't proved, and needn't be, since the replay checks these moves.
 fn Position.load_in_order(edit self, crane: Crane, edit moves: List<Move>) {
   var tops = Heap<(Size, Size)>()
   for from, stack in @stacks {
