@@ -54,7 +54,6 @@ proof fn solves_without(early: State, late: State, at: Int, tier: Int, crane: Cr
     next = late.shifted(from, to)
     puzzle.shifting_keeps_valid(late, from, to)
     if from == at and tier == late.stacks[at].size - 1 {
-      skips_its_shift(early, late, from, to)
       solves_without(early, next, to, late.stacks[to].size, crane, lifts - 1)
       puzzle.solvable_with_more(early, crane, lifts - 1, lifts)
     } else {
@@ -69,7 +68,6 @@ proof fn solves_without(early: State, late: State, at: Int, tier: Int, crane: Cr
     puzzle.loading_keeps_valid(late, from)
     puzzle.loading_keeps_valid(early, from)
     solves_without(early.loaded(from), late.loaded(from), at, tier, crane, lifts)
-    puzzle.solvable_by_loading(early, crane, from, lifts)
   }
 }
 
@@ -79,12 +77,6 @@ proof fn follows_load(early: State, late: State, at: Int, tier: Int, crane: Cran
   require from != at or tier != late.stacks[at].size - 1
   claim early.can_load(crane, from)
   claim is_one_ahead(early.loaded(from), late.loaded(from), at, tier)
-}
-
-proof fn skips_its_shift(early: State, late: State, from: Int, to: Int) {
-  require late.has_top(from), 0 <= to < late.stacks.size, to != from
-  require is_one_ahead(early, late, from, late.stacks[from].size - 1)
-  claim is_one_ahead(early, late.shifted(from, to), to, late.stacks[to].size)
 }
 
 proof fn follows_shift(
