@@ -3,4 +3,4 @@
 set -eu
 export GOCACHE="$PWD/go-cache"
 cd "$(dirname "$0")/.."
-go run test/real_size.go
+go run ./test/plain_search

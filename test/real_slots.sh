@@ -4,4 +4,4 @@
 set -eu
 export GOCACHE="$PWD/go-cache"
 cd "$(dirname "$0")/.."
-go run test/real_size.go slots
+go run ./test/plain_search slots

@@ -3,11 +3,10 @@
 package main
 
 import (
+	"cranemoves/test/support"
 	"fmt"
 	"log"
 	"math/rand"
-	"os"
-	"os/exec"
 	"slices"
 	"strings"
 	"yard"
@@ -26,13 +25,13 @@ func madeUpBay(seed int64) yard.Bay {
 	rng := rand.New(rand.NewSource(seed))
 	const width, height, count = 4, 5, 12
 	bay := yard.Bay{
-		Crane:   yard.Crane{Height: height, Reach: 1, Capacity: 35, Margin: 0},
+		Crane:   yard.Crane{Height: height, Reach: 1, Capacity: 35_000, Margin: 0},
 		Stacks:  make([][]int, width),
 		Pickups: rng.Perm(count),
 	}
-	add := func(at, weight int) {
+	add := func(at, tonnes int) {
 		bay.Stacks[at] = append(bay.Stacks[at], len(bay.Weights))
-		bay.Weights = append(bay.Weights, weight)
+		bay.Weights = append(bay.Weights, 1000*tonnes)
 	}
 	for number, place := range rng.Perm(width * height)[:count] {
 		add(place%width, 30-number)
@@ -46,42 +45,17 @@ func madeUpBay(seed int64) yard.Bay {
 	return bay
 }
 
-func text(bay yard.Bay) string {
-	crane := bay.Crane
-	text := fmt.Sprintf("height %d\nreach %d\ncapacity %d\nmargin %d",
-		crane.Height, crane.Reach, crane.Capacity, crane.Margin)
-	for _, stack := range bay.Stacks {
-		text += "\nstack"
-		for _, container := range stack {
-			text += fmt.Sprintf(" C%d:%d", container, bay.Weights[container])
-		}
-	}
-	text += "\npickup"
-	for _, container := range bay.Pickups {
-		text += fmt.Sprintf(" C%d", container)
-	}
-	return text + "\n"
-}
-
-func verdict(bay yard.Bay) string {
-	command := exec.Command(os.Getenv("PROGRAM"), "--time", newTime)
-	command.Stdin = strings.NewReader(text(bay))
-	output, _ := command.CombinedOutput()
-	line, _, _ := strings.Cut(string(output), "\n")
-	return line
-}
-
 func main() {
 	const longPlan = 30
 	for seed, owed := int64(0), 10; owed > 0; seed++ {
-		bay := madeUpBay(seed)
-		moves, err := yard.Search(bay, oldPairs/(len(bay.Stacks)*len(bay.Stacks)))
+		bay := support.Bay{Bay: madeUpBay(seed)}
+		moves, err := yard.Search(bay.Bay, oldPairs/(len(bay.Stacks)*len(bay.Stacks)))
 		if err != nil {
 			continue
 		}
 		fewest := len(moves) - len(bay.Pickups)
-		if got := verdict(bay); !strings.Contains(got, fmt.Sprintf(": %d extra lift", fewest)) {
-			log.Fatalf("the old planner gives %d, and the new one %q, for:\n%s", fewest, got, text(bay))
+		if got := bay.Verdict(newTime); !strings.Contains(got, fmt.Sprintf(": %d extra lift", fewest)) {
+			log.Fatalf("the old planner gives %d, and the new one %q, for:\n%s", fewest, got, bay.Text())
 		}
 		if fewest >= longPlan {
 			owed--

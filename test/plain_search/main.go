@@ -1,15 +1,14 @@
-// Compares the built program, $PROGRAM, with a plain search on bays of real size. real_size.sh runs
-// this, and real_slots.sh runs it with the argument "slots". The plain search shares only the Go
-// rules with the program: it has no layers, no passes and no limit on memory, and it may keep a
-// truck waiting.
+// Compares the built program, $PROGRAM, with a plain search on bays of real size. With the argument
+// "slots", their trucks come in time slots. The plain search shares only the Go rules with the
+// program: it has no layers, no passes and no limit on memory, and it may keep a truck waiting.
 package main
 
 import (
+	"cranemoves/test/support"
 	"fmt"
 	"log"
 	"math/rand"
 	"os"
-	"os/exec"
 	"slices"
 	"strings"
 	"yard"
@@ -60,33 +59,19 @@ func madeUpBay(seed int64, hasSlots bool) bay {
 	return b
 }
 
-func (b bay) text() string {
-	text := fmt.Sprintln("height", b.crane.Height)
-	if b.crane.Reach != yard.NoLimit {
-		text += fmt.Sprintln("reach", b.crane.Reach)
-	}
-	if b.crane.Capacity != yard.NoLimit {
-		text += fmt.Sprintln("capacity", b.crane.Capacity/1000)
-	}
-	if b.crane.Margin != yard.NoLimit {
-		text += fmt.Sprintln("margin", b.crane.Margin/1000)
-	}
+func (b bay) forProgram() support.Bay {
+	whole := yard.Bay{Crane: b.crane, Weights: b.weights}
 	for _, stack := range strings.Split(b.layout, "|") {
-		text += "stack"
+		var containers []int
 		for _, container := range stack {
-			text += fmt.Sprintf(" C%d:%d", container, b.weights[container]/1000)
+			containers = append(containers, int(container))
 		}
-		text += "\n"
+		whole.Stacks = append(whole.Stacks, containers)
 	}
 	for container := range b.trucks {
-		if b.slotSize == 1 {
-			text += "\npickup"
-		} else if container%b.slotSize == 0 {
-			text += fmt.Sprintf("\nslot %02d:00", container)
-		}
-		text += fmt.Sprintf(" C%d", container)
+		whole.Pickups = append(whole.Pickups, container)
 	}
-	return text + "\n"
+	return support.Bay{Bay: whole, SlotSize: b.slotSize}
 }
 
 // Which line a container is on. Those that stay come after them all.
@@ -175,19 +160,12 @@ func (b bay) search() (fewest, layouts int) {
 	return impossible, len(lifts)
 }
 
-func verdict(b bay) string {
-	command := exec.Command(os.Getenv("PROGRAM"), "--time", "60s")
-	command.Stdin = strings.NewReader(b.text())
-	output, _ := command.CombinedOutput()
-	line, _, _ := strings.Cut(string(output), "\n")
-	return line
-}
-
 func agrees(b bay, fewest int) bool {
+	verdict := b.forProgram().Verdict("60s")
 	if fewest != impossible {
-		return strings.HasPrefix(verdict(b), fmt.Sprintf("Shortest plan: %d extra lift", fewest))
+		return strings.HasPrefix(verdict, fmt.Sprintf("Shortest plan: %d extra lift", fewest))
 	}
-	return strings.HasPrefix(verdict(b), "Impossible")
+	return strings.HasPrefix(verdict, "Impossible")
 }
 
 func main() {
@@ -217,7 +195,7 @@ func main() {
 			continue
 		}
 		if !agrees(b, fewest) {
-			log.Fatalf("the plain search gives %d for this bay:\n%s", fewest, b.text())
+			log.Fatalf("the plain search gives %d for this bay:\n%s", fewest, b.forProgram().Text())
 		}
 		note("impossible", fewest == impossible)
 		note("impossible with many layouts", fewest == impossible && layouts > 10_000)
