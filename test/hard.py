@@ -1,17 +1,14 @@
 #!/usr/bin/env python3
 """Runs the built program, $PROGRAM, on bays that are hard to plan well in the default time."""
-from sheets import replay, run
+from support.bays import written_bay
+from support.program import sheet_for
+from support.sheets import check_sheet
 
 
-def check_lifts(most, limits, layout, pickups):
+def check_lifts(most, bay):
     """The bay has to get this few extra lifts, under either verdict."""
-    lines = [[word.split(":") for word in line.split()[1:]] for line in layout.strip().splitlines()]
-    weights = {name: int(tonnes) for line in lines for name, tonnes in line}
-    bay = weights, [[name for name, _ in line] for line in lines], pickups.split()
-    result = run(limits, *bay, None)
-    assert result.returncode == 0, result.stdout + result.stderr
-    replay(result.stdout, limits, *bay)
-    assert result.stdout.count(": move ") <= most, result.stdout[:200]
+    sheet = sheet_for(bay)
+    assert len(check_sheet(bay, sheet)) <= most, sheet[:200]
 
 
 # The old planner finds 57 in about a second.
@@ -21,7 +18,8 @@ stack F:30 G:30 H:28 I:13
 stack J:25 K:29 L:10
 stack
 """
-check_lifts(57, {"height": 5, "reach": 1, "margin": 0}, FOUR_STACKS, "F I K J H D C A G B L E")
+PICKUPS = "F I K J H D C A G B L E"
+check_lifts(57, written_bay({"height": 5, "reach": 1, "margin": 0}, FOUR_STACKS, PICKUPS))
 
 # The last four stacks alone get 6 at once, however many stand to their left.
 TWELVE_STACKS = """
@@ -40,7 +38,7 @@ stack BI:30 BJ:22
 """
 EIGHT_MORE = "\n".join(TWELVE_STACKS.splitlines()[:9]).replace(" A", " C")
 for layout in (TWELVE_STACKS, EIGHT_MORE + TWELVE_STACKS):
-    check_lifts(6, {"height": 5, "reach": 2, "margin": 0}, layout, "BI")
+    check_lifts(6, written_bay({"height": 5, "reach": 2, "margin": 0}, layout, "BI"))
 
 # Stacks 3 to 7 alone get 9.
 ELEVEN_STACKS = """
@@ -56,4 +54,4 @@ stack BC:17 BD:8 BE:11 BF:15
 stack BG:16 BH:10 BI:11
 stack BJ:18 BK:29 BL:8 BM:18
 """
-check_lifts(9, {"height": 5, "reach": 2, "margin": 2}, ELEVEN_STACKS, "AH")
+check_lifts(9, written_bay({"height": 5, "reach": 2, "margin": 2}, ELEVEN_STACKS, "AH"))

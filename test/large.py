@@ -2,22 +2,15 @@
 """Runs the built program, $PROGRAM, on large bays, and replays each sheet from its text alone."""
 import random
 
-from sheets import check_sheet, run
+from support.bays import Bay, random_bay
+from support.program import run, sheet_for
+from support.sheets import check_sheet
 
 
-def made_up_bay(width, height, count, seed=1, trucks=None):
-    rng = random.Random(seed)
-    weights = {f"C{number}": rng.randint(8, 30) for number in range(count)}
-    stacks = [[] for _ in range(width)]
-    slots = rng.sample(list(range(width)) * height, count)
-    for name, at in zip(weights, slots):
-        stacks[at].append(name)
-    return weights, stacks, rng.sample(list(weights), trucks or count * 9 // 10)
-
-
-def check_plan(width, height, count, seconds, verdict, slot_size=None, reach=4, **choices):
+def check_plan(width, height, count, seconds, verdict, reach=4, **choices):
     limits = {"height": height, "margin": 18} | ({"reach": reach} if reach else {})
-    check_sheet(limits, made_up_bay(width, height, count, **choices), seconds, verdict, slot_size)
+    bay = random_bay(limits, width, count, **choices)
+    check_sheet(bay, sheet_for(bay, seconds, verdict))
 
 
 check_plan(6, 5, 24, 60, "Shortest plan")
@@ -27,7 +20,7 @@ check_plan(30, 8, 170, 5, "Best plan found in time", slot_size=4)
 check_plan(30, 8, 170, 60, "Shortest plan", slot_size=170)
 for seed in range(20):
     for slot_size in (4, 8):
-        check_plan(6, 5, 24, None, "Shortest plan", slot_size, seed=seed, trucks=24)
+        check_plan(6, 5, 24, None, "Shortest plan", slot_size=slot_size, seed=seed, trucks=24)
 
 # With no reach line, every lift to an empty stack has to go to the nearest.
 check_plan(30, 8, 170, 3, "Best plan found in time", reach=None)
@@ -42,23 +35,23 @@ def crowded_bay(empty_stacks):
     walls = [[f"W{at}{tier}" for tier in range(3)] for at in range(2)]
     weights |= {name: 40 for wall in walls for name in wall}
     stacks = [[], [], ["C", "A", "B"], ["D", "E", "F"]] + walls
-    return weights, stacks + [[] for _ in range(empty_stacks)], ["A", "D"]
+    limits = {"height": 3, "reach": 2, "margin": 0, "capacity": 30}
+    return Bay(limits, weights, stacks + [[] for _ in range(empty_stacks)], ["A", "D"])
 
 
 # The search for a nearer stack comes to nothing here, and mustn't outlast the time limit.
-crowded = {"height": 3, "reach": 2, "margin": 0, "capacity": 30}
-check_sheet(crowded, crowded_bay(0), 1, "Shortest plan: 3 extra lifts")
-assert run(crowded, *crowded_bay(100_000), 1).returncode in (0, 4)
+check_sheet(crowded_bay(0), sheet_for(crowded_bay(0), 1, "Shortest plan: 3 extra lifts"))
+assert run(crowded_bay(100_000), 1).returncode in (0, 4)
 
 # Far beyond any real bay, it still stops on time, and doesn't call the bay impossible.
-huge = run({"height": 3, "reach": 2}, *made_up_bay(10_000, 3, 15_000), 1)
+huge = run(random_bay({"height": 3, "reach": 2}, 10_000, 15_000), 1)
 assert huge.returncode == 4 and huge.stdout.startswith("Out of time"), huge.stdout[:200]
 
 
 def check_stops(stacks):
     """Its weights keep the first beam from a plan, so that each of the searches gets to run."""
     weights = {name: 9 if name in ("A", "B") else 1 for stack in stacks for name in stack}
-    result = run({"height": 3, "reach": 1, "margin": 0}, weights, stacks, ["A"], 1)
+    result = run(Bay({"height": 3, "reach": 1, "margin": 0}, weights, stacks, ["A"]), 1)
     assert result.returncode in (0, 4), result.stdout[:200] + result.stderr
 
 
@@ -80,7 +73,7 @@ def check_huge_slot(stacks, height):
     due = [name for name in names if name[0] in "AN"]
     random.Random(1).shuffle(due)
     limits = {"height": height, "reach": 1, "margin": 0, "capacity": 9}
-    result = run(limits, weights, stacks, due, 1, slot_size=len(due))
+    result = run(Bay(limits, weights, stacks, due, slot_size=len(due)), 1)
     assert result.returncode == 4, result.stdout[:200] + result.stderr
 
 

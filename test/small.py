@@ -6,7 +6,9 @@ A "Shortest plan" may pass the nearest empty stack only if a plain search shows 
 import functools
 import random
 
-from sheets import is_allowed, nearer_stacks, next_truck, replay, run
+from support.bays import Bay
+from support.program import run
+from support.sheets import check_sheet, nearer_stacks
 
 
 def made_up_bay(seed):
@@ -18,11 +20,14 @@ def made_up_bay(seed):
     for _ in range(rng.randint(2, 3)):
         stacks.insert(rng.randint(0, len(stacks)), [])
     weights = {name: rng.randint(5, 30) for stack in stacks for name in stack}
-    return limits, weights, stacks, rng.sample(list(weights), rng.randint(4, 8))
+    pickups = rng.sample(list(weights), rng.randint(4, 8))
+    return Bay(limits, weights, stacks, pickups, slot_size=2 if seed % 4 == 0 else 0)
 
 
-def can_keep_to_nearest(limits, weights, start, pickups, slot_size, extra_lifts):
-    turns = {name: truck // slot_size for truck, name in enumerate(pickups)}
+def can_keep_to_nearest(bay, extra_lifts):
+    """Only plans that load each truck as soon as they can count."""
+    pickups = bay.pickups
+    turns = {name: truck // (bay.slot_size or 1) for truck, name in enumerate(pickups)}
 
     def blockers(stack):
         due = [turns.get(name, len(pickups)) for name in stack]
@@ -32,14 +37,14 @@ def can_keep_to_nearest(limits, weights, start, pickups, slot_size, extra_lifts)
     def can_finish(stacks, served, spare):
         if served == len(pickups):
             return True
-        if truck := next_truck(stacks, pickups, range(served), slot_size):
+        if truck := bay.next_truck(stacks, served):
             left = (tuple(name for name in stack if name != pickups[truck - 1]) for stack in stacks)
             return can_finish(tuple(left), served + 1, spare)
         if sum(map(blockers, stacks)) > spare:
             return False
         for source, stack in enumerate(stacks, 1):
             for target, beneath in enumerate(stacks, 1):
-                if not stack or not is_allowed(limits, weights, stack[-1], source, target, beneath):
+                if not stack or not bay.allows(stack[-1], source, target, beneath):
                     continue
                 after = list(stacks)
                 after[source - 1], after[target - 1] = stack[:-1], beneath + stack[-1:]
@@ -48,18 +53,16 @@ def can_keep_to_nearest(limits, weights, start, pickups, slot_size, extra_lifts)
                         return True
         return False
 
-    return can_finish(tuple(map(tuple, start)), 0, extra_lifts)
+    return can_finish(tuple(map(tuple, bay.stacks)), 0, extra_lifts)
 
 
 had_to_pass = 0
 for seed in range(1000):
-    limits, weights, stacks, pickups = made_up_bay(seed)
-    slot_size = 2 if seed % 4 == 0 else None
-    result = run(limits, weights, stacks, pickups, 60, slot_size)
-    assert result.stdout.startswith("Shortest plan"), f"seed {seed}: {result.stdout[:200]}"
-    moves = replay(result.stdout, limits, weights, [list(s) for s in stacks], pickups, slot_size)
-    if any(nearer for *_, nearer in moves):
-        bay = limits, weights, stacks, pickups, slot_size or 1
-        assert not can_keep_to_nearest(*bay, len(moves)), f"seed {seed} passes a stack for nothing"
+    bay = made_up_bay(seed)
+    sheet = run(bay, 60).stdout
+    assert sheet.startswith("Shortest plan"), f"seed {seed}: {sheet[:200]}"
+    lifts = check_sheet(bay, sheet)
+    if any(lift.passed for lift in lifts):
+        assert not can_keep_to_nearest(bay, len(lifts)), f"seed {seed} passes a stack for nothing"
         had_to_pass += 1
 assert had_to_pass >= 10, had_to_pass

@@ -4,9 +4,12 @@
 If five stacks alone get a plan in a quarter of a second, the whole bay has to get one that's no
 longer in the default time. To fit more bays in, this gives both a fifth of that.
 """
+import dataclasses
 import random
 
-from sheets import replay, run
+from support.bays import Bay
+from support.program import run
+from support.sheets import check_sheet
 
 ALONE_SECONDS, WHOLE_SECONDS = 0.05, 2
 
@@ -19,27 +22,30 @@ def made_up_bay(seed):
     weights = {name: rng.randint(8, 30) for stack in stacks for name in stack}
     first = rng.randint(0, width - 5)
     near = [name for stack in stacks[first : first + 5] for name in stack[:-1]]
-    return limits, weights, stacks, rng.sample(near, rng.choice([1, 1, 2, 3]))
+    return Bay(limits, weights, stacks, rng.sample(near, rng.choice([1, 1, 2, 3])))
 
 
-def extra_lifts(limits, weights, stacks, pickups, seconds):
-    result = run(limits, weights, stacks, pickups, seconds)
+def fives_of(bay):
+    """Each run of five stacks that holds all the trucks' containers, as a bay of its own."""
+    for first in range(len(bay.stacks) - 4):
+        five = bay.stacks[first : first + 5]
+        if set(bay.pickups) <= {name for stack in five for name in stack}:
+            yield dataclasses.replace(bay, stacks=five)
+
+
+def extra_lifts(bay, seconds):
+    result = run(bay, seconds)
     assert result.returncode in (0, 1, 4), result.stderr
-    if result.returncode != 0:
-        return None
-    replay(result.stdout, limits, weights, [list(stack) for stack in stacks], pickups)
-    return result.stdout.count(": move ")
+    return len(check_sheet(bay, result.stdout)) if result.returncode == 0 else None
 
 
 compared = 0
 for seed in range(80):
-    limits, weights, stacks, pickups = made_up_bay(seed)
-    fives = [stacks[first : first + 5] for first in range(len(stacks) - 4)]
-    fives = [five for five in fives if set(pickups) <= {name for stack in five for name in stack}]
-    alone = [extra_lifts(limits, weights, five, pickups, ALONE_SECONDS) for five in fives]
+    bay = made_up_bay(seed)
+    alone = [extra_lifts(five, ALONE_SECONDS) for five in fives_of(bay)]
     fewest = min((lifts for lifts in alone if lifts is not None), default=None)
     if fewest is not None:
-        whole = extra_lifts(limits, weights, stacks, pickups, WHOLE_SECONDS)
+        whole = extra_lifts(bay, WHOLE_SECONDS)
         assert whole is not None and whole <= fewest, f"seed {seed}: {whole}, and alone {alone}"
         compared += 1
 assert compared >= 40, compared
