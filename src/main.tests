@@ -47,7 +47,7 @@ test "a plan is printed from a file or from standard input" with scenarios {
   })
 }
 
-// test/large.py also times the built program with no --time.
+// test/stops_on_time.py also times the built program with no --time.
 test "the search has 10 seconds by default" { expect Options { file: none }.time == 10s }
 
 test "a plan that isn't proved shortest isn't called so" {

@@ -1,7 +1,7 @@
 #!/usr/bin/env python3
-"""Runs the built program, $PROGRAM, on bays of up to 8 stacks and 14 containers.
+"""A "Shortest plan" passes the nearest empty stack only if a plain search shows that they all do.
 
-A "Shortest plan" may pass the nearest empty stack only if a plain search shows that they all do.
+That's the rule for bays of up to 8 stacks and 14 containers, which these are.
 """
 import functools
 import random
